@@ -15,7 +15,7 @@ pub type QuarterTurns = Int where 0 <= it <= 3
 pub data Placement { origin: Cell, turns: QuarterTurns, facing: Side }
 
 pub fn Placement.locate(self, own: Cell) -> Cell {
-  across = if @facing == :right { own.x } else { -own.x }
+  across = @facing.outward(own.x)
   match @turns {
     0 => @origin.moved(across, own.y)
     1 => @origin.moved(-own.y, across)
@@ -38,6 +38,7 @@ pub type Animal {
   // Its body never overlaps itself.
   claim are_apart(@squares)
   claim @squares.size == 19 and not @pose.is_tangled()
+  claim every square in @squares { square.weight > 0 }
 
 pub fn Animal.new(placement: Placement, pose: Pose) -> Animal {
   require not pose.is_tangled()

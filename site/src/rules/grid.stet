@@ -10,3 +10,8 @@ pub table Side | sign: Int {
   left         | -1
   right        | 1
 }
+
+// Measures x toward this side.
+pub fn Side.outward(self, x: Int) -> Int {
+  if self == :right { x } else { -x }
+}

@@ -1,0 +1,63 @@
+// Whether the animal's center of weight lies over its supports. Nothing here is rounded.
+import ./animal { Animal, Square }
+import ./grid { Cell, Side }
+import ./scene { Scene }
+
+// The point (x / divisor, y / divisor), on a grid where a cell's top left corner has its x and y.
+pub data Center { x: Int, y: Int, divisor: Int }
+
+// The middle of a cell is at a half, so everything is doubled.
+pub fn center_of_weight(animal: Animal) -> Center {
+  Center {
+    x: animal.squares.sum(square => square.weight * (2 * square.cell.x + 1)),
+    y: animal.squares.sum(square => square.weight * (2 * square.cell.y + 1)),
+    divisor: 2 * animal.squares.sum(square => square.weight),
+  }
+}
+
+// The top outer corner of the outermost support on one side.
+pub data Edge { corner: Cell, side: Side }
+
+// Of two supports in one column, it takes the higher.
+pub fn outermost_edge(scene: Scene, side: Side) -> Edge? {
+  support = try scene.supports().max_by(cell => (side.outward(cell.x), -cell.y))
+  Edge { corner: if side == :right { support.moved(1, 0) } else { support }, side }
+}
+
+// The edge that the center of weight has passed, if any. One that's right on an edge hasn't.
+pub fn passed_edge(scene: Scene) -> Edge? {
+  claim if result is some(edge) { is_overbalanced(scene, edge.side) }
+  claim if result is none {
+    every side: Side { not is_overbalanced(scene, side) }
+  }
+
+  center = center_of_weight(scene.animal)
+  left = try outermost_edge(scene, :left)
+  right = try outermost_edge(scene, :right)
+  if center.x < left.corner.x * center.divisor { return left }
+  if center.x > right.corner.x * center.divisor { return right }
+  none
+}
+
+// The rule as the brief gives it: something holds the animal up, and its center of weight lies to
+// one side of everything that does.
+pub spec fn is_overbalanced(scene: Scene, side: Side) -> Bool {
+  squares = scene.animal.squares
+  (any square in squares { is_held_up(scene, square) }) and every square in squares {
+    if is_held_up(scene, square) { is_center_beyond(squares, square.cell.x, side) }
+  }
+}
+
+spec fn is_held_up(scene: Scene, square: Square) -> Bool {
+  scene.ground.is_solid(square.cell.below())
+}
+
+// Compares the weighted mean of the squares' middles with a column's side, without dividing.
+spec fn is_center_beyond(squares: [Square], column: Int, side: Side) -> Bool {
+  weight = squares.sum(square => square.weight)
+  twice_moment = squares.sum(square => square.weight * (2 * square.cell.x + 1))
+  match side {
+    :left => twice_moment < 2 * weight * column
+    :right => twice_moment > 2 * weight * (column + 1)
+  }
+}
