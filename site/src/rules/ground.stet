@@ -36,3 +36,7 @@ pub fn Ground.is_solid(self, cell: Cell) -> Bool { @is_rock(cell) or @boulders.h
 pub fn Ground.has_room_for(self, animal: Animal) -> Bool {
   animal.squares.all(square => not @is_solid(square.cell))
 }
+
+pub fn Ground.with_boulders(self, take boulders: List<Cell>) -> Ground {
+  Ground { ..self, boulders }
+}

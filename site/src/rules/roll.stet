@@ -1,0 +1,117 @@
+// Follows a quarter turn over an edge, a few degrees at a time. The animal knocks loose boulders
+// out of its way and rides up over anything else, but it can't roll uphill.
+import ./animal { Animal, Placement }
+import ./balance { Edge }
+import ./boulders { Run, knock }
+import ./grid { Cell }
+import ./ground { Ground }
+import ./scene { Scene, place }
+import ./tilt { Tilt, half, is_clear, whole }
+
+const degrees_per_frame = 6
+const lift_step = whole / 20
+
+// Rock that would lift it by more than this in one frame is a wall.
+const steepest_lift = 16 * lift_step
+
+// The swing of the roll can carry its center of weight this far above where it began.
+const heave = half
+
+// One moment of a tip. `runs` has the boulders that are knocked then, and `boulders` has where all
+// of them end up.
+pub data Frame { tilt: Tilt, boulders: List<Cell>, runs: List<Run> = [] }
+
+// The frame has the animal turned outward over the edge, and clear of the rock and the boulders.
+pub spec fn is_lawful(frame: Frame, scene: Scene, edge: Edge) -> Bool {
+  frame.tilt.pivot == edge.corner
+    and edge.side.outward(frame.tilt.degrees) > 0
+    and is_clear(frame.tilt, scene.animal, Ground { ..scene.ground, boulders: frame.boulders })
+}
+
+// The frames of a roll in which it also skids forward by `skid` squares, or none if that's blocked.
+pub fn roll_frames(scene: Scene, edge: Edge, skid: Int) -> List<Frame>? {
+  claim if result is some(all) {
+    every frame in all { is_lawful(frame, scene, edge) }
+  }
+
+  var frames = List<Frame>()
+  var last = Frame { tilt: Tilt { pivot: edge.corner }, boulders: scene.ground.boulders }
+  for degrees in degrees_per_frame..=90 by degrees_per_frame {
+    invariant every frame in frames { is_lawful(frame, scene, edge) }
+
+    wanted = Tilt {
+      pivot: edge.corner,
+      degrees: edge.side.outward(degrees),
+      slide: edge.side.outward(skid * whole * degrees / 90),
+      lift: last.tilt.lift,
+    }
+
+    (boulders, runs) = knock_boulders(scene, edge, last, wanted)
+    tilt = try ride(scene.animal, scene.ground.with_boulders(boulders), wanted)
+    last = Frame { tilt, boulders, runs }
+    frames.push(last)
+  }
+
+  frames
+}
+
+// Knocks each boulder beyond the edge that the animal would strike, unless it would roll into the
+// animal.
+fn knock_boulders(scene: Scene, edge: Edge, last: Frame, wanted: Tilt) -> (List<Cell>, List<Run>) {
+  var ground = scene.ground.with_boulders(last.boulders)
+  var runs = List<Run>()
+  for index, boulder in last.boulders {
+    is_ahead = (boulder.x >= edge.corner.x) == (edge.side == :right)
+    if not (is_ahead and wanted.strikes(scene.animal, boulder)) { continue }
+    run = knock(ground, index, edge.side) else continue
+    if run.path.any(cell => last.tilt.strikes(scene.animal, cell)) { continue }
+    ground.boulders[index] = run.end()
+    runs.push(run)
+  }
+
+  (ground.boulders, runs)
+}
+
+// Raises or lowers the tilted animal until it just clears the ground.
+fn ride(animal: Animal, ground: Ground, wanted: Tilt) -> Tilt? {
+  claim if result is some(found) {
+    is_clear(found, animal, ground) and found == Tilt { ..wanted, lift: found.lift }
+  }
+
+  if wanted.fits(animal, ground) { return sink(animal, ground, wanted) }
+  headroom = depth(animal, wanted) - depth(animal, Tilt { pivot: wanted.pivot })
+  weight = animal.squares.sum(square => square.weight)
+  for rise in lift_step..=min(steepest_lift, headroom.floor_div(weight) + heave) by lift_step {
+    raised = Tilt { ..wanted, lift: wanted.lift + rise }
+    if raised.fits(animal, ground) { return raised }
+  }
+
+  none
+}
+
+fn sink(animal: Animal, ground: Ground, from: Tilt) -> Tilt {
+  var lift = from.lift
+  while lift > 0 and Tilt { ..from, lift: lift - lift_step }.fits(animal, ground) {
+    lift -= lift_step
+  }
+
+  Tilt { ..from, lift }
+}
+
+// How far down the center of weight is, times the animal's weight.
+fn depth(animal: Animal, tilt: Tilt) -> Int {
+  animal.squares.sum(square => square.weight * tilt.carry(square.cell).y)
+}
+
+// Where the last frame of a roll leaves the animal, back on the grid.
+pub fn landing(scene: Scene, edge: Edge, frame: Frame) -> Scene? {
+  before = scene.animal.placement
+  origin = frame.tilt.carry(before.origin)
+  placement = Placement {
+    origin: Cell(origin.x.floor_div(whole), origin.y.floor_div(whole)),
+    turns: (before.turns + edge.side.sign).floor_mod(4),
+    facing: before.facing,
+  }
+
+  place(scene.ground.with_boulders(frame.boulders), Animal(placement, scene.animal.pose))
+}

@@ -1,0 +1,58 @@
+// Decides whether the animal stays put, rolls over or leans.
+import ./balance { Edge, center_of_weight, is_overbalanced, passed_edge }
+import ./roll { Frame, is_lawful, landing, roll_frames }
+import ./scene { Scene }
+import ./tilt { Tilt }
+
+// If there's no room for a clean roll, it tries skidding a square forward, and then a square back.
+const skids = [0, 1, -1]
+
+// The animal tips out of `scene`, over `edge`. The page draws it at an angle only from one of
+// these.
+pub type Tip {
+  pub readonly scene: Scene,
+  pub readonly edge: Edge,
+  pub readonly frames: List<Frame>,
+}
+  // It tips only when its center of weight lies beyond its outermost support.
+  claim is_overbalanced(@scene, @edge.side)
+  claim every frame in @frames { is_lawful(frame, @scene, @edge) }
+
+pub type Verdict = holds | rolls(tip: Tip, landed: Scene) | leans(tip: Tip)
+
+pub fn weigh(scene: Scene) -> Verdict {
+  claim (result is :holds) == not (is_overbalanced(scene, :left) or is_overbalanced(scene, :right))
+  claim if result is :rolls(tip, _) | :leans(tip) { tip.scene == scene }
+
+  edge = passed_edge(scene) else return :holds
+  for skid in skids {
+    frames = roll_frames(scene, edge, skid) else continue
+    landed = landing(scene, edge, frames[frames.size - 1]) else continue
+
+    // Each roll has to leave the weight lower, so a tumble can't go on for ever.
+    if center_of_weight(landed.animal).y > center_of_weight(scene.animal).y {
+      return :rolls(Tip { scene, edge, frames }, landed)
+    }
+  }
+
+  :leans(Tip { scene, edge, frames: lean_frames(scene, edge) })
+}
+
+// It can't get all the way over, so it tips until something catches it.
+fn lean_frames(scene: Scene, edge: Edge) -> List<Frame> {
+  claim every frame in result { is_lawful(frame, scene, edge) }
+
+  var frames = List<Frame>()
+  for degrees in 1..90 {
+    tilt = Tilt { pivot: edge.corner, degrees: edge.side.outward(degrees) }
+    if not tilt.fits(scene.animal, scene.ground) { break }
+    frames.push(Frame { tilt, boulders: scene.ground.boulders })
+  }
+
+  frames
+}
+
+// Its tilt after this many frames.
+pub fn Tip.tilt_after(self, count: Int) -> Tilt {
+  if count == 0 { Tilt { pivot: @edge.corner } } else { @frames[count - 1].tilt }
+}
