@@ -40,3 +40,8 @@ pub fn Ground.has_room_for(self, animal: Animal) -> Bool {
 pub fn Ground.with_boulders(self, take boulders: List<Cell>) -> Ground {
   Ground { ..self, boulders }
 }
+
+// Only the boulders may differ.
+pub spec fn Ground.has_rock_of(self, other: Ground) -> Bool {
+  @width == other.width and @height == other.height and @rock == other.rock
+}

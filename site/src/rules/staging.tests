@@ -2,7 +2,7 @@
 import ./animal { Animal, Placement, QuarterTurns }
 import ./grid { Side }
 import ./ground { Ground, cells_marked }
-import ./pose { Pose }
+import ./pose { Move, Part, Pose }
 import ./scene { Scene, place }
 
 // In the map, @ is the animal's origin, which is the square of its trunk that the tail grows from.
@@ -16,3 +16,6 @@ pub fn stage(
   placement = Placement { origin: cells_marked(map, '@')[0], turns, facing }
   place(Ground(map), Animal(placement, pose)) else panic("the animal doesn't fit there")
 }
+
+pub fn to_back(part: Part) -> Move { Move { part, way: :to_back } }
+pub fn to_belly(part: Part) -> Move { Move { part, way: :to_belly } }

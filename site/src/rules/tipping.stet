@@ -23,6 +23,9 @@ pub type Verdict = holds | rolls(tip: Tip, landed: Scene) | leans(tip: Tip)
 pub fn weigh(scene: Scene) -> Verdict {
   claim (result is :holds) == not (is_overbalanced(scene, :left) or is_overbalanced(scene, :right))
   claim if result is :rolls(tip, _) | :leans(tip) { tip.scene == scene }
+  claim if result is :rolls(_, after) {
+    after.animal.pose == scene.animal.pose and after.ground.has_rock_of(scene.ground)
+  }
 
   edge = passed_edge(scene) else return :holds
   for skid in skids {
