@@ -24,6 +24,8 @@ pub table Way | sign: Int {
 // One wriggle, which swings a part to its next pose.
 pub data Move { part: Part, way: Way }
 
+pub const all_moves = Part.all.flat_map(part => Way.all.map(way => Move { part, way }))
+
 pub data Pose { tail: Int = 4, neck: Int = 2, hind_leg: Int = 2, front_leg: Int = 2 }
 
 pub fn Pose.stage(self, part: Part) -> Int {

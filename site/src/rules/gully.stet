@@ -1,0 +1,44 @@
+import ./animal { Animal, Placement }
+import ./ferns { solves }
+import ./grid { Cell, Side }
+import ./ground { Ground, cells_marked }
+import ./pose { Move, Part, Pose }
+import ./scene { place }
+import ./wriggle { Rest, settle }
+
+// A gully as it's written down. In the map, # is rock, o is a boulder, F is the ferns and @ is the
+// animal's origin. In the solution, + swings a part toward the belly and - toward the back.
+pub data Plan { name: Text, advice: Text, map: Text, facing: Side, pose: Pose, solution: Text }
+
+pub type Gully {
+  pub readonly name: Text,
+  pub readonly advice: Text,
+  pub readonly start: Rest,
+  pub readonly ferns: Cell,
+  pub readonly solution: List<Move>,
+}
+  // Each gully comes with a solution that has been replayed under the same rules.
+  claim solves(@start.scene, @ferns, @solution)
+
+pub type Flaw = no_room | restless | unsolved
+
+pub fn Gully.new(plan: Plan) -> Gully fails Flaw {
+  on_its_back = Placement { origin: cells_marked(plan.map, '@')[0], turns: 2, facing: plan.facing }
+  scene = place(Ground(plan.map), Animal(on_its_back, plan.pose)) else fail Flaw.no_room
+  settled = settle(scene)
+  if not settled.steps.is_empty() or settled.rest.lean is not none { fail Flaw.restless }
+
+  goal = cells_marked(plan.map, 'F')[0]
+  solution = read_moves(plan.solution)
+  if not solves(settled.rest.scene, goal, solution) { fail Flaw.unsolved }
+  Gully { name: plan.name, advice: plan.advice, start: settled.rest, ferns: goal, solution }
+}
+
+pub fn Gully.par(self) -> Int { @solution.size }
+
+fn read_moves(text: Str) -> List<Move> {
+  text.words().list().map(word => {
+    part = Part.from_name(word.first_bytes(word.size - 1)) else panic("there's no such part")
+    Move { part, way: if word.ends_with("+") { :to_belly } else { :to_back } }
+  })
+}

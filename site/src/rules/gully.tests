@@ -1,0 +1,36 @@
+import ./search { Search }
+import ./staging { stage }
+
+const step_down = Plan {
+  name: "Step",
+  advice: "",
+  map: """
+    ..................
+    ..................
+    .......@..........
+    ..................
+    #######...........
+    #######...........
+    #######...........
+    #######...........
+    #########..##..F..
+    """,
+  facing: :right,
+  pose: Pose { tail: 8, neck: 0 },
+  solution: "tail- tail+",
+}
+
+expect Gully(step_down).par() == 2
+expect Gully(Plan { ..step_down, solution: "tail-" }) fails Flaw.unsolved
+expect Gully(Plan { ..step_down, solution: "tail+ tail- tail+" }) fails Flaw.unsolved
+expect Gully(Plan { ..step_down, pose: Pose {} }) fails Flaw.restless
+
+test "a search finds the shortest way" {
+  gully = Gully(step_down)
+  expect Search(gully.start.scene, gully.ferns).finish() == :route(gully.solution)
+}
+
+test "a search finds that there's no getting up from level ground" {
+  flat = stage("..........\n..........\n.....@....\n..........")
+  expect Search(flat, Cell(9, 3)).finish() == :dead_end
+}
