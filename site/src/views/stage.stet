@@ -1,0 +1,24 @@
+// The picture of the gully.
+import ./dinosaur { Dinosaur }
+import ./landscape { Boulder, Ferns, Moss, Rock, Sky }
+import ../drawing/figure { Figure }
+import ../drawing/point { Point }
+import ../rules/gully { Gully }
+
+pub view Stage(gully: Gully) {
+  ground = gully.start.scene.ground
+
+  <svg
+    class="picture"
+    viewBox="-0.6 -0.8 {F64(ground.width) + 1.2} {F64(ground.height) + 1.2}"
+    role="group"
+    aria-label="The gully"
+  >
+    <Sky width={ground.width} height={ground.height}/>
+    <Ferns cell={gully.ferns}/>
+    <Rock ground={ground}/>
+    <Moss ground={ground} ferns={gully.ferns}/>
+    for i, boulder in ground.boulders key i { <Boulder middle={Point.middle_of(boulder)}/> }
+    <Dinosaur figure={Figure(gully.start.scene.animal)} mood={:puzzled}/>
+  </svg>
+}
