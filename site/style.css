@@ -4,4 +4,41 @@
 
 :root {
   --ink: #2b2622;
+  --paper: #fdf6e7;
+  --sand: #f5e6c8;
+  --radius: 10px;
+  --font-size: 15px;
+  --font-heading: Rockwell, "Roboto Slab", "DejaVu Serif", Georgia, serif;
+}
+
+.game {
+  display: grid;
+  grid-template: auto minmax(0, 1fr) / minmax(0, 1fr) 21.5rem;
+  height: 100dvh;
+  background: var(--paper);
+  color: var(--ink);
+}
+
+.game > header {
+  display: flex;
+  grid-column: 1 / -1;
+  align-items: center;
+  gap: 0.25rem 1.5rem;
+  min-height: 3.4rem;
+  padding: 0.4rem 1rem;
+  background: #3b211b;
+  color: var(--paper);
+}
+
+.game > header h1 { margin: 0; color: #f6b95f; font-size: 1.3rem; }
+.game > header h2 { flex: 1; margin: 0; font-size: 1.05rem; font-weight: 400; }
+
+.game > main { position: relative; overflow: hidden; }
+
+.picture {
+  position: absolute;
+  width: 100%;
+  height: 100%;
+  user-select: none;
+  touch-action: manipulation;
 }

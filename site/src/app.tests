@@ -1,15 +1,59 @@
-import test_tabs { css, open_tab }
+import test_tabs { css, open_tab, wait }
+import ./reading { play, text_of, transform_of }
 
 with test_tabs
 
+const on_its_back = "translate(7.500 4.500) rotate(180.0) scale(1 1)"
+
 test "the first gully shows the animal on its back, and moss by the ferns" {
   tab = open_tab("/")
-  expect tab.attribute(css(".dinosaur"), "transform")
-    == "translate(7.500 4.500) rotate(180.0) scale(1 1)"
-  expect tab.attribute(css(".club"), "transform") == "translate(-1.000 2.000)"
-  expect tab.attribute(css(".head"), "transform") == "translate(4.000 -1.000)"
-  expect tab.attribute(css(".ferns"), "transform") == "translate(15.500 11.000)"
+  expect transform_of(tab, ".dinosaur") == on_its_back
+  expect transform_of(tab, ".club") == "translate(-1.000 2.000)"
+  expect transform_of(tab, ".head") == "translate(4.000 -1.000)"
+  expect transform_of(tab, ".ferns") == "translate(15.500 11.000)"
 
   // The fifth square within reach is rock.
   expect tab.count(css(".moss")) == 4
+}
+
+test "a button, a key and an arrow in the picture each make one wriggle" {
+  tab = open_tab("/")
+  tab.click("Splay the front leg")
+  wait(1s)
+  expect tab.is_visible("Straighten the front leg")
+  play(tab, "x")
+  expect tab.is_visible("Splay the front leg")
+  tab.click(css(".handle-neck_to_belly"))
+  wait(1s)
+  expect transform_of(tab, ".head") == "translate(5.000 0.000)"
+  expect text_of(tab, "#wriggles") == "3"
+}
+
+test "an arrow lies in its part's path, and points the way that it goes" {
+  tab = open_tab("/")
+  expect transform_of(tab, ".handle-tail_to_back") == "translate(9.500 2.500)"
+  expect transform_of(tab, ".handle-tail_to_back path") == "rotate(45)"
+  expect tab.count(css(".handle")) == 3
+}
+
+test "a refused move says why, and isn't counted" {
+  tab = open_tab("/")
+  play(tab, "w")
+  expect text_of(tab, ".commentary") == "The tail goes no further that way."
+  play(tab, "z")
+  expect text_of(tab, ".commentary") == "The tail is in the way of the hind leg."
+  expect text_of(tab, "#wriggles") == "0" and tab.is_disabled("Undo")
+}
+
+test "Undo takes back a wriggle, or a restart" {
+  tab = open_tab("/")
+  play(tab, "x x q")
+  tumbled = transform_of(tab, ".dinosaur")
+  expect tumbled != on_its_back
+  tab.click("Restart")
+  expect transform_of(tab, ".dinosaur") == on_its_back and text_of(tab, "#wriggles") == "0"
+  tab.click("Undo")
+  expect transform_of(tab, ".dinosaur") == tumbled and text_of(tab, "#wriggles") == "3"
+  play(tab, "u")
+  expect transform_of(tab, ".dinosaur") == on_its_back and text_of(tab, "#wriggles") == "2"
 }

@@ -1,6 +1,8 @@
 // The picture of the gully.
 import ./dinosaur { Dinosaur }
 import ./landscape { Boulder, Ferns, Moss, Rock, Sky }
+import ./pad { Handles }
+import ../game
 import ../drawing/figure { Figure }
 import ../drawing/point { Point }
 import ../rules/gully { Gully }
@@ -18,7 +20,10 @@ pub view Stage(gully: Gully) {
     <Ferns cell={gully.ferns}/>
     <Rock ground={ground}/>
     <Moss ground={ground} ferns={gully.ferns}/>
-    for i, boulder in ground.boulders key i { <Boulder middle={Point.middle_of(boulder)}/> }
-    <Dinosaur figure={Figure(gully.start.scene.animal)} mood={:puzzled}/>
+    for i, boulder in game.rest.scene.ground.boulders key i {
+      <Boulder middle={Point.middle_of(boulder)}/>
+    }
+    <Dinosaur figure={Figure(game.rest.scene.animal)} mood={:puzzled}/>
+    if not game.is_home { <Handles/> }
   </svg>
 }

@@ -1,0 +1,48 @@
+// The state of play.
+import extra/undo
+import ./controls { Control }
+import ./gullies
+import ./rules/ferns
+import ./rules/wriggle { Rest, wriggle }
+import ./words
+
+data Turn { rest: Rest, wriggles: Int = 0 }
+
+pub var gully_index = 0
+var turn = Turn { rest: gullies.all[0].start }
+var history = undo.History<Turn>.new()
+
+// Why the latest move was refused, if it was.
+pub var excuse: Text? = none
+
+pub live gully = gullies.all[@gully_index]
+pub live rest = @turn.rest
+pub live wriggles = @turn.wriggles
+pub live is_home = ferns.is_home(@rest.scene, @gully.ferns)
+pub live can_undo = @history.can_undo()
+
+pub fn press(control: Control) {
+  if @is_home { return }
+  outcome = wriggle(@rest.scene, control.move(@rest.scene.animal.pose)) catch refusal {
+    @excuse = words.excuse(control.part, refusal)
+    return
+  }
+
+  go_on_to(Turn { rest: outcome.rest, wriggles: @wriggles + 1 })
+}
+
+pub fn take_back() {
+  @history.undo(edit @turn)
+  @excuse = none
+}
+
+// This can be undone too.
+pub fn restart() {
+  if @wriggles > 0 { go_on_to(Turn { rest: @gully.start }) }
+}
+
+fn go_on_to(take next: Turn) {
+  @history.record(@turn)
+  @turn = next
+  @excuse = none
+}

@@ -1,0 +1,16 @@
+// Reads things back from the page, for the page tests.
+import test_tabs { BrowserTab, css, wait }
+
+// Presses each key, and lets the animal come to rest after it.
+pub fn play(tab: BrowserTab, keys: Str) {
+  for key in keys.words() {
+    tab.press(key)
+    wait(6s)
+  }
+}
+
+pub fn text_of(tab: BrowserTab, selector: Str) -> Text { tab.texts(css(selector)).join("|") }
+
+pub fn transform_of(tab: BrowserTab, selector: Str) -> Text? {
+  tab.attribute(css(selector), "transform")
+}

@@ -1,0 +1,61 @@
+// The buttons that make the animal wriggle, both beside the picture and in it.
+import widgets/shortcuts { KeyCaps }
+import ../controls { Control }
+import ../game
+import ../words
+
+pub view Pad() {
+  <div class="pad" role="group" aria-label="Wriggles">
+    for control in Control.all { <PadButton control={control}/> }
+  </div>
+}
+
+// A button that can't move its part isn't disabled, so it keeps the focus and can say why.
+view PadButton(control: Control) {
+  scene = game.rest.scene
+
+  <button
+    class="part-{control.part.name}"
+    class.shut={not control.is_open(scene)}
+    aria-label={words.describe(control.move(scene.animal.pose))}
+    disabled={game.is_home}
+    on.click={game.press(control)}
+  >
+    <svg viewBox="-.4 -.4 .8 .8" aria-hidden="true">
+      <Token degrees={control.arrow(scene)?.degrees}/>
+    </svg>
+    <span>{words.part_name(control.part)}</span>
+    <KeyCaps keys={control.keys}/>
+  </button>
+}
+
+// These repeat the pad for a pointer, so the keyboard and screen readers pass over them.
+pub view Handles() {
+  scene = game.rest.scene
+
+  <g aria-hidden="true">
+    for control in Control.all {
+      if control.is_open(scene) and control.arrow(scene) is some(arrow) {
+        <g
+          class="handle handle-{control.name} part-{control.part.name}"
+          transform="translate({arrow.at.svg()})"
+          on.click={game.press(control)}
+        >
+          <circle r=".7" fill="transparent"/>
+          <Token degrees={arrow.degrees}/>
+        </g>
+      }
+    }
+  </g>
+}
+
+view Token(degrees: F64?) {
+  <g class="token">
+    <circle r=".35"/>
+    if degrees is some(angle) {
+      <path transform="rotate({angle.to_fixed(0)})" d="M-.17 0H.17M.03-.14L.17 0L.03.14"/>
+    } else {
+      <path d="M-.13 0H.13"/>
+    }
+  </g>
+}

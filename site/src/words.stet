@@ -1,0 +1,30 @@
+// How the page speaks of parts and moves.
+import ./rules/pose { Move, Part }
+import ./rules/swing { Refusal }
+
+pub fn part_name(part: Part) -> Text { part.name.replace("_", " ") }
+
+pub fn describe(move: Move) -> Text {
+  part = part_name(move.part)
+  match (move.part, move.way) {
+    (:tail | :neck, :to_back) => "Swing the {part} toward the back"
+    (:tail | :neck, :to_belly) => "Swing the {part} toward the belly"
+    (_, :to_back) => "Splay the {part}"
+    (_, :to_belly) => "Straighten the {part}"
+  }
+}
+
+pub fn excuse(part: Part, refusal: Refusal) -> Text {
+  match refusal {
+    :at_limit => "The {part_name(part)} goes no further that way."
+    :tangled => "The {part_name(neighbor(part))} is in the way of the {part_name(part)}."
+    :blocked => "There's no room to move the {part_name(part)} that way."
+  }
+}
+
+table neighbor(part: Part) -> Part {
+  :tail      => :hind_leg
+  :hind_leg  => :tail
+  :neck      => :front_leg
+  :front_leg => :neck
+}
