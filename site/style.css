@@ -6,6 +6,8 @@
   --ink: #2b2622;
   --paper: #fdf6e7;
   --sand: #f5e6c8;
+  --steady: #12657d;
+  --overbalanced: #c81e2e;
   --radius: 10px;
   --font-size: 15px;
   --font-heading: Rockwell, "Roboto Slab", "DejaVu Serif", Georgia, serif;

@@ -3,6 +3,8 @@ import extra/undo
 import ./controls { Control }
 import ./gullies
 import ./rules/ferns
+import ./rules/scene { Scene }
+import ./rules/swing { swing }
 import ./rules/wriggle { Rest, wriggle }
 import ./words
 
@@ -15,11 +17,22 @@ var history = undo.History<Turn>.new()
 // Why the latest move was refused, if it was.
 pub var excuse: Text? = none
 
+// The control that the pointer or the focus is on.
+var considered: Control? = none
+
 pub live gully = gullies.all[@gully_index]
 pub live rest = @turn.rest
 pub live wriggles = @turn.wriggles
 pub live is_home = ferns.is_home(@rest.scene, @gully.ferns)
 pub live can_undo = @history.can_undo()
+pub live forecast = if @is_home { none } else { after_swing(@rest.scene, @considered) }
+
+fn after_swing(scene: Scene, control: Control?) -> Scene? {
+  swung = swing(scene, (try control).move(scene.animal.pose)) catch _ { return none }
+  swung.to
+}
+
+pub fn consider(control: Control?) { @considered = control }
 
 pub fn press(control: Control) {
   if @is_home { return }
@@ -33,7 +46,7 @@ pub fn press(control: Control) {
 
 pub fn take_back() {
   @history.undo(edit @turn)
-  @excuse = none
+  begin_turn()
 }
 
 // This can be undone too.
@@ -44,5 +57,10 @@ pub fn restart() {
 fn go_on_to(take next: Turn) {
   @history.record(@turn)
   @turn = next
+  begin_turn()
+}
+
+fn begin_turn() {
   @excuse = none
+  @considered = none
 }

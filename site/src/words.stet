@@ -1,4 +1,5 @@
 // How the page speaks of parts and moves.
+import ./margin { Margin }
 import ./rules/pose { Move, Part }
 import ./rules/swing { Refusal }
 
@@ -27,4 +28,11 @@ table neighbor(part: Part) -> Part {
   :hind_leg  => :tail
   :neck      => :front_leg
   :front_leg => :neck
+}
+
+pub fn describe_margin(found: Margin?) -> Text {
+  margin = found else return "in the air"
+  if margin.inside == 0 { return "exactly on the {margin.side.name} edge" }
+  relation = if margin.inside > 0 { "inside" } else { "past" }
+  "{margin.squares().abs().to_fixed(2)} squares {relation} the {margin.side.name} edge"
 }

@@ -20,6 +20,10 @@ view PadButton(control: Control) {
     aria-label={words.describe(control.move(scene.animal.pose))}
     disabled={game.is_home}
     on.click={game.press(control)}
+    on.pointermove={game.consider(control)}
+    on.pointerleave={game.consider(none)}
+    on.focus={game.consider(control)}
+    on.blur={game.consider(none)}
   >
     <svg viewBox="-.4 -.4 .8 .8" aria-hidden="true">
       <Token degrees={control.arrow(scene)?.degrees}/>
@@ -40,6 +44,8 @@ pub view Handles() {
           class="handle handle-{control.name} part-{control.part.name}"
           transform="translate({arrow.at.svg()})"
           on.click={game.press(control)}
+          on.pointermove={game.consider(control)}
+          on.pointerleave={game.consider(none)}
         >
           <circle r=".7" fill="transparent"/>
           <Token degrees={arrow.degrees}/>

@@ -1,5 +1,6 @@
 // The score, the commentary and the buttons.
 import icons { Icon }
+import ./gauge { Gauge }
 import ./pad { Pad }
 import ../game
 
@@ -9,6 +10,7 @@ pub view Panel() {
       <div><dt>"Wriggles"</dt><dd id="wriggles">{game.wriggles}</dd></div>
       <div><dt>"Fewest possible"</dt><dd id="par">{game.gully.par()}</dd></div>
     </dl>
+    <Gauge/>
     <Pad/>
     <div class="tools">
       <button disabled={not game.can_undo} on.click={game.take_back()}>

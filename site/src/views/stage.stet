@@ -1,6 +1,7 @@
 // The picture of the gully.
 import ./dinosaur { Dinosaur }
 import ./landscape { Boulder, Ferns, Moss, Rock, Sky }
+import ./marks { BalancePoint, Footing, Forecast }
 import ./pad { Handles }
 import ../game
 import ../drawing/figure { Figure }
@@ -8,6 +9,7 @@ import ../drawing/point { Point }
 import ../rules/gully { Gully }
 
 pub view Stage(gully: Gully) {
+  figure = Figure(game.rest.scene.animal)
   ground = gully.start.scene.ground
 
   <svg
@@ -23,7 +25,10 @@ pub view Stage(gully: Gully) {
     for i, boulder in game.rest.scene.ground.boulders key i {
       <Boulder middle={Point.middle_of(boulder)}/>
     }
-    <Dinosaur figure={Figure(game.rest.scene.animal)} mood={:puzzled}/>
+    <Dinosaur figure={figure} mood={:puzzled}/>
+    <Footing scene={game.rest.scene} center={figure.locate(figure.center)}/>
+    <BalancePoint class="balance-point" at={figure.locate(figure.center)}/>
+    if game.forecast is some(next) { <Forecast now={game.rest.scene.animal} next={next}/> }
     if not game.is_home { <Handles/> }
   </svg>
 }

@@ -1,0 +1,23 @@
+// How near the animal is to tipping, for the player to read.
+import ./rules/balance { center_of_weight, is_overbalanced, outermost_edge }
+import ./rules/grid { Side }
+import ./rules/scene { Scene }
+
+// The center of weight is `inside / divisor` squares inside the nearer edge of its supports.
+pub data Margin { side: Side, inside: Int, divisor: Int }
+
+// It's none if nothing holds the animal up.
+pub fn margin_of(scene: Scene) -> Margin? {
+  // The player is never told that it's safe when it will tip, or the other way round.
+  claim if result is some(margin) {
+    (margin.inside < 0) == (is_overbalanced(scene, :left) or is_overbalanced(scene, :right))
+  }
+
+  center = center_of_weight(scene.animal)
+  left = center.x - (try outermost_edge(scene, :left)).corner.x * center.divisor
+  right = (try outermost_edge(scene, :right)).corner.x * center.divisor - center.x
+  side = if left < right { Side.left } else { Side.right }
+  Margin { side, inside: min(left, right), divisor: center.divisor }
+}
+
+pub fn Margin.squares(self) -> F64 { F64(@inside) / F64(@divisor) }

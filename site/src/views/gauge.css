@@ -1,0 +1,11 @@
+.gauge { --verdict: var(--steady); font-size: 0.87rem; }
+.over { --verdict: var(--overbalanced); }
+
+svg { display: block; width: 100%; margin-bottom: 0.4rem; border-radius: var(--radius); background: #fbdcc8; }
+p { min-height: 1lh; margin: 0; }
+strong { color: var(--verdict); }
+#forecast { color: var(--muted-foreground); }
+
+.safe { fill: #d3e8e4; }
+.ledge { fill: #c9794c; stroke: #5c2a1f; stroke-width: 0.04; }
+.needle { fill: var(--verdict); }

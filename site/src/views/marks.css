@@ -1,0 +1,20 @@
+.halo { fill: #fff; }
+.disc { fill: #ffe14d; stroke: var(--ink); stroke-width: 0.05; }
+.quarters { fill: var(--ink); }
+
+.footing, .forecast {
+  --verdict: var(--steady);
+  stroke-linecap: round;
+  stroke-linejoin: round;
+  pointer-events: none;
+}
+
+.over { --verdict: var(--overbalanced); }
+
+.support { stroke: var(--verdict); stroke-width: 0.13; }
+.border { fill: none; stroke: #fffaf0; stroke-width: 0.14; }
+.span, .plumb { fill: none; stroke: var(--verdict); stroke-width: 0.06; }
+.bob, .forecast circle { fill: var(--verdict); stroke: #fffaf0; stroke-width: 0.05; }
+
+.forecast .plumb { stroke-dasharray: 0.08 0.14; }
+.forecast rect { fill: #fff8; stroke: var(--ink); stroke-width: 0.04; stroke-dasharray: 0.12; }
