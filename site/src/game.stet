@@ -2,6 +2,7 @@
 import extra/undo
 import ./controls { Control }
 import ./gullies
+import ./projector
 import ./rules/ferns
 import ./rules/scene { Scene }
 import ./rules/swing { swing }
@@ -24,8 +25,14 @@ pub live gully = gullies.all[@gully_index]
 pub live rest = @turn.rest
 pub live wriggles = @turn.wriggles
 pub live is_home = ferns.is_home(@rest.scene, @gully.ferns)
+pub live has_arrived = @is_home and not projector.is_running
 pub live can_undo = @history.can_undo()
-pub live forecast = if @is_home { none } else { after_swing(@rest.scene, @considered) }
+
+pub live forecast = if @is_home or projector.is_running {
+  none
+} else {
+  after_swing(@rest.scene, @considered)
+}
 
 fn after_swing(scene: Scene, control: Control?) -> Scene? {
   swung = swing(scene, (try control).move(scene.animal.pose)) catch _ { return none }
@@ -34,24 +41,29 @@ fn after_swing(scene: Scene, control: Control?) -> Scene? {
 
 pub fn consider(control: Control?) { @considered = control }
 
+// A press can cut a plain swing short. During a roll, nobody can know what it would do.
 pub fn press(control: Control) {
-  if @is_home { return }
+  if @is_home or projector.is_rolling { return }
   outcome = wriggle(@rest.scene, control.move(@rest.scene.animal.pose)) catch refusal {
     @excuse = words.excuse(control.part, refusal)
     return
   }
 
+  projector.play(@rest, outcome)
   go_on_to(Turn { rest: outcome.rest, wriggles: @wriggles + 1 })
 }
 
 pub fn take_back() {
   @history.undo(edit @turn)
+  projector.cut_to(@rest)
   begin_turn()
 }
 
 // This can be undone too.
 pub fn restart() {
-  if @wriggles > 0 { go_on_to(Turn { rest: @gully.start }) }
+  if @wriggles == 0 { return }
+  go_on_to(Turn { rest: @gully.start })
+  projector.cut_to(@rest)
 }
 
 fn go_on_to(take next: Turn) {

@@ -2,6 +2,7 @@ import ./point { Point }
 import ../rules/animal { Animal, Placement }
 import ../rules/balance { center_of_weight }
 import ../rules/grid { Cell }
+import ../rules/tilt { Tilt, whole }
 
 // The animal as it's drawn, at any angle. All its points but `origin` are on its own grid, where
 // the middles of squares are at whole numbers.
@@ -41,4 +42,27 @@ pub fn Figure.locate(self, own: Point) -> Point {
 
 pub fn Figure.transform(self) -> Text {
   "translate({@origin.svg()}) rotate({@degrees.to_fixed(1)}) scale({@mirror.to_fixed(0)} 1)"
+}
+
+pub fn Figure.tilted(self, tilt: Tilt) -> Figure {
+  pivot = Point.at(tilt.pivot)
+  shift = Point(F64(tilt.slide), F64(-tilt.lift)) / F64(whole)
+  origin = pivot + (@origin - pivot).turned(F64(tilt.degrees)) + shift
+  Figure { ..self, origin, degrees: @degrees + F64(tilt.degrees) }
+}
+
+// A share of the way to another figure, turning the short way round.
+pub fn Figure.toward(self, other: Figure, share: F64) -> Figure {
+  turn = other.degrees - @degrees
+  Figure {
+    origin: @origin.toward(other.origin, share),
+    degrees: @degrees + (turn - 360.0 * (turn / 360.0).round()) * share,
+    mirror: @mirror,
+    mid_tail: @mid_tail.toward(other.mid_tail, share),
+    club: @club.toward(other.club, share),
+    head: @head.toward(other.head, share),
+    hind_foot: @hind_foot.toward(other.hind_foot, share),
+    front_foot: @front_foot.toward(other.front_foot, share),
+    center: @center.toward(other.center, share),
+  }
 }

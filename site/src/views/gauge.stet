@@ -3,12 +3,13 @@ import ./marks { BalancePoint }
 import ../drawing/point { Point }
 import ../game
 import ../margin { Margin, margin_of }
+import ../projector
 import ../words { describe_margin }
 
 const magnification = 1.7
 
 pub view Gauge() {
-  margin = margin_of(game.rest.scene)
+  margin = margin_of(projector.shot.scene)
 
   <section class="gauge" class.over={(margin?.inside else 0) < 0} aria-label="Balance">
     <svg viewBox="-3.2 -1.05 6.4 1.5" aria-hidden="true">

@@ -2,6 +2,7 @@
 import widgets/shortcuts { KeyCaps }
 import ../controls { Control }
 import ../game
+import ../projector
 import ../words
 
 pub view Pad() {
@@ -16,9 +17,9 @@ view PadButton(control: Control) {
 
   <button
     class="part-{control.part.name}"
-    class.shut={not control.is_open(scene)}
+    class.shut={projector.is_rolling or not control.is_open(scene)}
     aria-label={words.describe(control.move(scene.animal.pose))}
-    disabled={game.is_home}
+    disabled={game.has_arrived}
     on.click={game.press(control)}
     on.pointermove={game.consider(control)}
     on.pointerleave={game.consider(none)}
@@ -43,6 +44,7 @@ pub view Handles() {
         <g
           class="handle handle-{control.name} part-{control.part.name}"
           transform="translate({arrow.at.svg()})"
+          role="presentation"
           on.click={game.press(control)}
           on.pointermove={game.consider(control)}
           on.pointerleave={game.consider(none)}

@@ -1,20 +1,19 @@
 // The picture of the gully.
-import ./dinosaur { Dinosaur }
+import ./dinosaur { Dinosaur, Mood }
 import ./landscape { Boulder, Ferns, Moss, Rock, Sky }
 import ./marks { BalancePoint, Footing, Forecast }
 import ./pad { Handles }
 import ../game
-import ../drawing/figure { Figure }
-import ../drawing/point { Point }
+import ../projector
 import ../rules/gully { Gully }
 
 pub view Stage(gully: Gully) {
-  figure = Figure(game.rest.scene.animal)
   ground = gully.start.scene.ground
 
   <svg
     class="picture"
-    viewBox="-0.6 -0.8 {F64(ground.width) + 1.2} {F64(ground.height) + 1.2}"
+    viewBox="-0.4 -0.6 {F64(ground.width) + 0.8} {F64(ground.height) + 0.6}"
+    preserveAspectRatio="xMidYMax"
     role="group"
     aria-label="The gully"
   >
@@ -22,13 +21,27 @@ pub view Stage(gully: Gully) {
     <Ferns cell={gully.ferns}/>
     <Rock ground={ground}/>
     <Moss ground={ground} ferns={gully.ferns}/>
-    for i, boulder in game.rest.scene.ground.boulders key i {
-      <Boulder middle={Point.middle_of(boulder)}/>
+    <Action/>
+    if game.forecast is some(next) {
+      <Forecast now={game.rest.scene.animal} next={next}/>
     }
-    <Dinosaur figure={figure} mood={:puzzled}/>
-    <Footing scene={game.rest.scene} center={figure.locate(figure.center)}/>
-    <BalancePoint class="balance-point" at={figure.locate(figure.center)}/>
-    if game.forecast is some(next) { <Forecast now={game.rest.scene.animal} next={next}/> }
-    if not game.is_home { <Handles/> }
+    if not projector.is_running and not game.is_home { <Handles/> }
   </svg>
+}
+
+// All that moves.
+view Action() {
+  shot = projector.shot
+  center = shot.figure.locate(shot.figure.center)
+
+  for i, boulder in shot.boulders key i { <Boulder middle={boulder}/> }
+  <Dinosaur figure={shot.figure} mood={mood(shot.is_tumbling, game.has_arrived)}/>
+  if not shot.is_tumbling { <Footing scene={shot.scene} center={center}/> }
+  <BalancePoint class="balance-point" at={center}/>
+}
+
+table mood(is_tumbling: Bool, has_arrived: Bool) -> Mood {
+  true | _    => :startled
+  _    | true => :content
+  _    | _    => :puzzled
 }

@@ -1,0 +1,133 @@
+// Gives times, in milliseconds, to the steps of a wriggle. The rules have already decided all that
+// happens, and a film only glides from each of their moments to the next.
+import ./figure { Figure }
+import ./point { Point }
+import ../rules/boulders { Run }
+import ../rules/scene { Scene }
+import ../rules/swing { Swing }
+import ../rules/tipping { Tip }
+import ../rules/wriggle { Outcome, Rest }
+
+const stage_time = 95.0
+const teeter_time = 170.0
+const lean_time_per_degree = 8.0
+const boulder_time_per_square = 55.0
+
+// A knocked boulder gets this many squares ahead before the roll goes on.
+const head_start = 3
+
+// What's on the screen at one instant. `scene` is the one whose balance is being shown.
+pub data Shot { figure: Figure, boulders: List<Point>, scene: Scene, is_tumbling: Bool = false }
+
+pub fn Shot.new(rest: Rest) -> Shot {
+  level = Figure(rest.scene.animal)
+  figure = rest.lean.map(tip => level.tilted(tip.tilt_after(tip.frames.size))) else level
+  boulders = rest.scene.ground.boulders.map(cell => Point.middle_of(cell))
+  Shot { figure, boulders, scene: rest.scene }
+}
+
+data Keyframe { time: F64, figure: Figure, scene: Scene, is_tumbling: Bool = false }
+
+pub type Film { keyframes: List<Keyframe>, runs: List<(F64, Run)> = [] }
+
+pub fn Film.new(before: Rest, outcome: Outcome) -> Film {
+  first = Keyframe { time: 0.0, figure: Shot(before).figure, scene: before.scene }
+  var film = Film { keyframes: [first] }
+  if before.lean is some(tip) { film.add_heave(tip) }
+  for step in outcome.steps {
+    match step {
+      :swing(swing) => film.add_swing(swing)
+      :fall(from, to) => film.add_fall(from, to)
+      :roll(tip) => film.add_roll(tip)
+    }
+  }
+
+  if outcome.rest.lean is some(tip) { film.add_lean(tip) }
+  film
+}
+
+pub fn Film.length(self) -> F64 { @keyframes[@keyframes.size - 1].time }
+
+fn Film.is_under_way(self) -> Bool { @keyframes[@keyframes.size - 1].is_tumbling }
+
+fn Film.add(edit self, duration: F64, figure: Figure, scene: Scene, is_tumbling: Bool = false) {
+  @keyframes.push(Keyframe { time: @length() + duration, figure, scene, is_tumbling })
+}
+
+// An animal that was leaning heaves itself level before it wriggles.
+fn Film.add_heave(edit self, tip: Tip) {
+  level = Figure(tip.scene.animal)
+  for count in reverse 0..tip.frames.size {
+    @add(lean_time_per_degree, level.tilted(tip.tilt_after(count)), tip.scene)
+  }
+}
+
+fn Film.add_lean(edit self, tip: Tip) {
+  level = Figure(tip.scene.animal)
+  for frame in tip.frames {
+    @add(lean_time_per_degree, level.tilted(frame.tilt), tip.scene)
+  }
+}
+
+fn Film.add_swing(edit self, swing: Swing) {
+  @add(stage_time, Figure(swing.midway.animal), swing.from)
+  @add(stage_time, Figure(swing.to.animal), swing.from)
+}
+
+fn Film.add_fall(edit self, from: Scene, to: Scene) {
+  duration = if @is_under_way() { 65.0 } else { 110.0 }
+  @add(duration, Figure(to.animal), from, is_tumbling: true)
+}
+
+// From a standstill, it teeters and then gathers speed.
+fn Film.add_roll(edit self, tip: Tip) {
+  level = Figure(tip.scene.animal)
+  sluggishness = if @is_under_way() { 40.0 } else { 130.0 }
+  if not @is_under_way() { @add(teeter_time, level, tip.scene) }
+  for count, frame in tip.frames {
+    for run in frame.runs {
+      @runs.push((@length(), run))
+      pause = boulder_time_per_square * F64(min(run.path.size - 1, head_start))
+      @add(pause, level.tilted(tip.tilt_after(count)), tip.scene, is_tumbling: true)
+    }
+
+    duration = 20.0 + sluggishness / F64(count + 1)
+    @add(duration, level.tilted(frame.tilt), tip.scene, is_tumbling: true)
+  }
+}
+
+// A boulder may still be rolling when the animal has stopped.
+pub fn Film.is_over(self, time: F64) -> Bool {
+  time >= @length()
+    and @runs.all(((start, run)) => time >= start + boulder_time_per_square * F64(run.path.size))
+}
+
+pub fn Film.shot(self, time: F64) -> Shot {
+  index = @keyframes.partition_point(it => it.time <= time).clamp(1, @keyframes.size - 1)
+  last = @keyframes[index - 1]
+  next = @keyframes[index]
+  share = min((time - last.time) / (next.time - last.time), 1.0)
+  Shot {
+    figure: last.figure.toward(next.figure, share),
+    boulders: @boulders_at(time),
+    scene: next.scene,
+    is_tumbling: next.is_tumbling,
+  }
+}
+
+fn Film.boulders_at(self, time: F64) -> List<Point> {
+  var boulders = @keyframes[0].scene.ground.boulders.map(cell => Point.middle_of(cell))
+  for (start, run) in @runs {
+    if time > start {
+      boulders[run.boulder] = along(run, (time - start) / boulder_time_per_square)
+    }
+  }
+
+  boulders
+}
+
+fn along(run: Run, squares: F64) -> Point {
+  passed = squares.floor().to_int_clamped(0, run.path.size - 2)
+  share = min(squares - F64(passed), 1.0)
+  Point.middle_of(run.path[passed]).toward(Point.middle_of(run.path[passed + 1]), share)
+}

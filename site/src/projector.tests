@@ -1,0 +1,35 @@
+import test_tabs { css, open_tab, wait }
+import ./reading { text_of, transform_of }
+
+with test_tabs
+
+test "a tumble passes through the angles between, with the balance point always marked" {
+  tab = open_tab("/")
+  var seen = Set<Text?>()
+  tab.press("q")
+  for _ in 0..30 {
+    always(() => tab.count(css(".balance-point")) == 1, () => wait(50ms))
+    seen.add(transform_of(tab, ".dinosaur"))
+  }
+
+  expect seen.size > 10
+  expect transform_of(tab, ".dinosaur") == "translate(8.500 7.500) rotate(270.0) scale(1 1)"
+}
+
+test "quick presses all count, except during a roll" {
+  tab = open_tab("/")
+  for key in ["x", "x", "q", "x", "w"] { tab.press(key) }
+  wait(5s)
+  expect text_of(tab, "#wriggles") == "3"
+}
+
+test "Undo or Restart in the middle of a tumble stops it" {
+  tab = open_tab("/")
+  start = transform_of(tab, ".dinosaur")
+  tab.press("q")
+  wait(700ms)
+  expect transform_of(tab, ".dinosaur") != start
+  tab.click(each("Undo", "Restart"))
+  always(() => transform_of(tab, ".dinosaur") == start, () => wait(2s))
+  expect tab.count(css(".handle")) == 3
+}
