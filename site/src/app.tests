@@ -3,14 +3,14 @@ import ./reading { play, text_of, transform_of }
 
 with test_tabs
 
-const on_its_back = "translate(7.500 4.500) rotate(180.0) scale(1 1)"
+const on_its_back = "translate(7.500 3.500) rotate(180.0) scale(1 1)"
 
 test "the first gully shows the animal on its back, and moss by the ferns" {
   tab = open_tab("/")
   expect transform_of(tab, ".dinosaur") == on_its_back
   expect transform_of(tab, ".club") == "translate(-1.000 2.000)"
-  expect transform_of(tab, ".head") == "translate(4.000 -1.000)"
-  expect transform_of(tab, ".ferns") == "translate(15.500 11.000)"
+  expect transform_of(tab, ".head") == "translate(5.000 0.000)"
+  expect transform_of(tab, ".ferns") == "translate(16.500 11.000)"
 
   // The fifth square within reach is rock.
   expect tab.count(css(".moss")) == 4
@@ -25,15 +25,15 @@ test "a button, a key and an arrow in the picture each make one wriggle" {
   expect tab.is_visible("Splay the front leg")
   tab.click(css(".handle-neck_to_belly"))
   wait(1s)
-  expect transform_of(tab, ".head") == "translate(5.000 0.000)"
+  expect transform_of(tab, ".head") == "translate(4.000 1.000)"
   expect text_of(tab, "#wriggles") == "3"
 }
 
 test "an arrow lies in its part's path, and points the way that it goes" {
   tab = open_tab("/")
-  expect transform_of(tab, ".handle-tail_to_back") == "translate(9.500 2.500)"
+  expect transform_of(tab, ".handle-tail_to_back") == "translate(9.500 1.500)"
   expect transform_of(tab, ".handle-tail_to_back path") == "rotate(45)"
-  expect tab.count(css(".handle")) == 3
+  expect tab.count(css(".handle")) == 4
 }
 
 test "a refused move says why, and isn't counted" {
@@ -47,7 +47,7 @@ test "a refused move says why, and isn't counted" {
 
 test "Undo takes back a wriggle, or a restart" {
   tab = open_tab("/")
-  play(tab, "x x q")
+  play(tab, "x q q")
   tumbled = transform_of(tab, ".dinosaur")
   expect tumbled != on_its_back
   tab.click("Restart")

@@ -8,32 +8,37 @@ with test_tabs
 test "the balance point, the supports and the margin are marked" {
   tab = open_tab("/")
 
-  // Across: trunk 72, feet 12, neck 3.5, head 7, tail 17 and club 76.5 make 188.
-  // Down: trunk 54, feet 5, neck 4.5, head 11, tail 8 and club 22.5 make 105.
-  expect transform_of(tab, ".balance-point") == "translate(6.714 3.750)"
-  expect text_of(tab, "#margin") == "Balance: 0.29 squares inside the right edge"
-  expect transform_of(tab, ".close-up") == "translate(-0.486 -0.620)"
-
-  // Its head and three squares of its shell are on the ledge.
-  expect tab.count(css(".support")) == 4
-  expect tab.attribute(css(".span"), "d") == "M3.000 6.000V6.55H7V6"
-  expect tab.attribute(css(".footing .plumb"), "d") == "M6.714 3.750V6.25"
-
-  play(tab, "s")
+  // Across: trunk 72, feet 12, neck 3.5, head 5, tail 17 and club 76.5 make 186.
+  // Down: trunk 42, feet 3, neck 3.5, head 7, tail 6 and club 13.5 make 75.
+  expect transform_of(tab, ".balance-point") == "translate(6.643 2.679)"
   expect text_of(tab, "#margin") == "Balance: 0.36 squares inside the right edge"
-  expect tab.attribute(css(".span"), "d") == "M4.000 6.000V6.55H7V6"
+  expect transform_of(tab, ".close-up") == "translate(-0.607 -0.620)"
+  expect tab.count(css(".support")) == 3
+  expect tab.attribute(css(".span"), "d") == "M4.000 5.000V5.55H7V5"
+  expect tab.attribute(css(".footing .plumb"), "d") == "M6.643 2.679V5.25"
+
+  // Now its head is on the ledge too.
+  play(tab, "a")
+  expect text_of(tab, "#margin") == "Balance: 0.29 squares inside the right edge"
+  expect tab.count(css(".support")) == 4
+  expect tab.attribute(css(".span"), "d") == "M3.000 5.000V5.55H7V5"
 }
 
 test "pointing at a wriggle shows where it would put the balance, without making it" {
   tab = open_tab("/")
-  tab.hover("Swing the tail toward the back")
-  expect text_of(tab, "#forecast") == "Next: 0.07 squares past the right edge"
-  expect transform_of(tab, ".forecast.over circle") == "translate(7.071 4.107)"
-  expect tab.count(css(".forecast rect")) == 2 and text_of(tab, "#wriggles") == "0"
+  play(tab, "q")
+  expect text_of(tab, "#margin") == "Balance: exactly on the right edge"
+  expect tab.count(css(".footing.over")) == 0
 
+  tab.hover("Swing the tail toward the back")
+  expect text_of(tab, "#forecast") == "Next: 0.32 squares past the right edge"
+  expect transform_of(tab, ".forecast.over circle") == "translate(7.321 3.357)"
+  expect tab.attribute(css(".forecast rect"), "x") == "10" and text_of(tab, "#wriggles") == "1"
+
+  play(tab, "u")
   tab.hover("Swing the tail toward the belly")
   expect text_of(tab, "#forecast") == "" and tab.count(css(".forecast")) == 0
 
   tab.focus("Splay the front leg")
-  expect text_of(tab, "#forecast") == "Next: 0.32 squares inside the right edge"
+  expect text_of(tab, "#forecast") == "Next: 0.39 squares inside the right edge"
 }

@@ -7,18 +7,19 @@ test "a tumble passes through the angles between, with the balance point always 
   tab = open_tab("/")
   var seen = Set<Text?>()
   tab.press("q")
+  tab.press("q")
   for _ in 0..30 {
     always(() => tab.count(css(".balance-point")) == 1, () => wait(50ms))
     seen.add(transform_of(tab, ".dinosaur"))
   }
 
   expect seen.size > 10
-  expect transform_of(tab, ".dinosaur") == "translate(8.500 7.500) rotate(270.0) scale(1 1)"
+  expect transform_of(tab, ".dinosaur") == "translate(8.500 5.500) rotate(270.0) scale(1 1)"
 }
 
 test "quick presses all count, except during a roll" {
   tab = open_tab("/")
-  for key in ["x", "x", "q", "x", "w"] { tab.press(key) }
+  for key in ["x", "q", "q", "x", "w"] { tab.press(key) }
   wait(5s)
   expect text_of(tab, "#wriggles") == "3"
 }
@@ -27,9 +28,11 @@ test "Undo or Restart in the middle of a tumble stops it" {
   tab = open_tab("/")
   start = transform_of(tab, ".dinosaur")
   tab.press("q")
+  tab.press("q")
   wait(700ms)
   expect transform_of(tab, ".dinosaur") != start
-  tab.click(each("Undo", "Restart"))
+  (button, arrows) = each(("Undo", 6), ("Restart", 4))
+  tab.click(button)
   always(() => transform_of(tab, ".dinosaur") == start, () => wait(2s))
-  expect tab.count(css(".handle")) == 3
+  expect tab.count(css(".handle")) == arrows
 }

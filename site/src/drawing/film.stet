@@ -5,16 +5,18 @@ import ./point { Point }
 import ../rules/boulders { Run }
 import ../rules/scene { Scene }
 import ../rules/swing { Swing }
+import ../rules/tilt { Tilt, whole }
 import ../rules/tipping { Tip }
 import ../rules/wriggle { Outcome, Rest }
 
 const stage_time = 95.0
 const teeter_time = 170.0
+const fall_time_per_square = 55.0
 const lean_time_per_degree = 8.0
-const boulder_time_per_square = 55.0
+const boulder_time_per_square = 45.0
 
 // A knocked boulder gets this many squares ahead before the roll goes on.
-const head_start = 3
+const head_start = 4
 
 // What's on the screen at one instant. `scene` is the one whose balance is being shown.
 pub data Shot { figure: Figure, boulders: List<Point>, scene: Scene, is_tumbling: Bool = false }
@@ -75,25 +77,39 @@ fn Film.add_swing(edit self, swing: Swing) {
 }
 
 fn Film.add_fall(edit self, from: Scene, to: Scene) {
-  duration = if @is_under_way() { 65.0 } else { 110.0 }
+  duration = fall_time_per_square * (if @is_under_way() { 1.0 } else { 2.0 })
   @add(duration, Figure(to.animal), from, is_tumbling: true)
 }
 
 // From a standstill, it teeters and then gathers speed.
 fn Film.add_roll(edit self, tip: Tip) {
-  level = Figure(tip.scene.animal)
   sluggishness = if @is_under_way() { 40.0 } else { 130.0 }
-  if not @is_under_way() { @add(teeter_time, level, tip.scene) }
+  if not @is_under_way() { @add(teeter_time, Figure(tip.scene.animal), tip.scene) }
   for count, frame in tip.frames {
+    last = tip.tilt_after(count)
     for run in frame.runs {
       @runs.push((@length(), run))
       pause = boulder_time_per_square * F64(min(run.path.size - 1, head_start))
-      @add(pause, level.tilted(tip.tilt_after(count)), tip.scene, is_tumbling: true)
+      @add_tilt(pause, tip, last)
     }
 
-    duration = 20.0 + sluggishness / F64(count + 1)
-    @add(duration, level.tilted(frame.tilt), tip.scene, is_tumbling: true)
+    // It rises before it turns and drops afterward, so that it doesn't cut across a corner.
+    lift = max(frame.tilt.lift, last.lift)
+    @add_lift(tip, last, lift)
+    @add_tilt(9.0 + sluggishness / F64(count + 2), tip, Tilt { ..frame.tilt, lift })
+    @add_lift(tip, Tilt { ..frame.tilt, lift }, frame.tilt.lift)
   }
+}
+
+fn Film.add_lift(edit self, tip: Tip, from: Tilt, lift: Int) {
+  squares = F64((lift - from.lift).abs()) / F64(whole)
+  if lift != from.lift {
+    @add_tilt(squares * fall_time_per_square, tip, Tilt { ..from, lift })
+  }
+}
+
+fn Film.add_tilt(edit self, duration: F64, tip: Tip, tilt: Tilt) {
+  @add(duration, Figure(tip.scene.animal).tilted(tilt), tip.scene, is_tumbling: true)
 }
 
 // A boulder may still be rolling when the animal has stopped.

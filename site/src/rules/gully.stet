@@ -7,7 +7,8 @@ import ./scene { place }
 import ./wriggle { Rest, settle }
 
 // A gully as it's written down. In the map, # is rock, o is a boulder, F is the ferns and @ is the
-// animal's origin. In the solution, + swings a part toward the belly and - toward the back.
+// animal's origin. In the solution, each move is a part's initial, and then + to swing it toward
+// the belly or - toward the back.
 pub data Plan { name: Text, advice: Text, map: Text, facing: Side, pose: Pose, solution: Text }
 
 pub type Gully {
@@ -38,7 +39,7 @@ pub fn Gully.par(self) -> Int { @solution.size }
 
 fn read_moves(text: Str) -> List<Move> {
   text.words().list().map(word => {
-    part = Part.from_name(word.first_bytes(word.size - 1)) else panic("there's no such part")
+    part = Part.all.first_where(it => it.name[0] == word[0]) else panic("there's no such part")
     Move { part, way: if word.ends_with("+") { :to_belly } else { :to_back } }
   })
 }

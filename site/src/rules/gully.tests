@@ -17,12 +17,12 @@ const step_down = Plan {
     """,
   facing: :right,
   pose: Pose { tail: 8, neck: 0 },
-  solution: "tail- tail+",
+  solution: "t- t+",
 }
 
 expect Gully(step_down).par() == 2
-expect Gully(Plan { ..step_down, solution: "tail-" }) fails Flaw.unsolved
-expect Gully(Plan { ..step_down, solution: "tail+ tail- tail+" }) fails Flaw.unsolved
+expect Gully(Plan { ..step_down, solution: "t-" }) fails Flaw.unsolved
+expect Gully(Plan { ..step_down, solution: "t+ t- t+" }) fails Flaw.unsolved
 expect Gully(Plan { ..step_down, pose: Pose {} }) fails Flaw.restless
 
 test "a search finds the shortest way" {

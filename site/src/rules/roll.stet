@@ -8,11 +8,13 @@ import ./ground { Ground }
 import ./scene { Scene, place }
 import ./tilt { Tilt, half, is_clear, whole }
 
-const degrees_per_frame = 6
+// The frames are closer at the end, where squares slip into gaps that they fit exactly.
+const angles = List.filled_by(29, index => 3 * (index + 1)) + [88, 89, 90]
+
 const lift_step = whole / 20
 
 // Rock that would lift it by more than this in one frame is a wall.
-const steepest_lift = 16 * lift_step
+const steepest_lift = 8 * lift_step
 
 // The swing of the roll can carry its center of weight this far above where it began.
 const heave = half
@@ -36,7 +38,7 @@ pub fn roll_frames(scene: Scene, edge: Edge, skid: Int) -> List<Frame>? {
 
   var frames = List<Frame>()
   var last = Frame { tilt: Tilt { pivot: edge.corner }, boulders: scene.ground.boulders }
-  for degrees in degrees_per_frame..=90 by degrees_per_frame {
+  for degrees in angles {
     invariant every frame in frames { is_lawful(frame, scene, edge) }
 
     wanted = Tilt {

@@ -19,7 +19,7 @@ expect weigh(stage(cliff, pose: Pose { tail: 6 })) is :holds
 test "past the edge of a cliff, it turns a quarter about the corner" {
   :rolls(tip, landed) = weigh(stage(cliff)) else panic("it should roll")
   expect landed.animal.placement == Placement { origin: Cell(6, 4), turns: 3, facing: :right }
-  expect tip.tilt_after(15) == Tilt { pivot: Cell(5, 4), degrees: 90 }
+  expect tip.tilt_after(tip.frames.size) == Tilt { pivot: Cell(5, 4), degrees: 90 }
 }
 
 test "at a low step, its club catches it, and it leans" {

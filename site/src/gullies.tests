@@ -1,0 +1,96 @@
+// These try every wriggle from every position that a player can reach. They look at what would be
+// drawn, with geometry of their own.
+import ./drawing/figure { Figure }
+import ./drawing/film { Film, Shot }
+import ./drawing/point { Point }
+import ./rules/ferns { is_home }
+import ./rules/grid { Cell }
+import ./rules/pose { all_moves }
+import ./rules/search { Position, Search }
+import ./rules/wriggle { Outcome, Rest, wriggle }
+
+expect all.map(gully => gully.par()) == [3, 4, 4, 5, 6, 6, 8, 9, 9, 10, 12, 15]
+
+test "no gully can be solved in fewer wriggles than its solution takes" {
+  gully = all[each(0..12)]
+  :route(shortest) = Search(gully.start.scene, gully.ferns).finish() else panic("there's no route")
+  expect shortest.size == gully.par()
+}
+
+test "every wriggle ends in a rest that looks right" {
+  set_time_limit(120s)
+  gully = all[each(0..12)]
+  try_every_wriggle(gully, (_, outcome) => {
+    ground = outcome.rest.scene.ground
+    expect Set.of(ground.boulders).size == gully.start.scene.ground.boulders.size
+    expect ground.boulders.all(cell => not ground.is_rock(cell) and ground.is_solid(cell.below()))
+    expect outcome.rest.scene.animal.squares.all(square => square.cell.y >= 0)
+    if outcome.rest.lean is some(tip) {
+      figure = Shot(outcome.rest).figure
+      beyond = figure.locate(figure.center).x - F64(tip.edge.corner.x)
+      expect beyond * F64(tip.edge.side.sign) > 0.0
+      expect not is_home(outcome.rest.scene, gully.ferns)
+    }
+  })
+}
+
+test "between the rules' frames, the animal isn't drawn in rock or a boulder, and doesn't jump" {
+  set_time_limit(300s)
+  try_every_wriggle(all[each(0..12)], (before, outcome) => {
+    film = Film(before, outcome)
+    var last = Shot(before).figure
+    var time = 0.0
+    while not film.is_over(time) {
+      time += 23.0
+      shot = film.shot(time)
+      expect is_drawn_clear(shot)
+      expect distance(shot.figure.origin, last.origin) < 1.0
+      last = shot.figure
+    }
+
+    end = Shot(outcome.rest)
+    expect distance(last.locate(last.club), end.figure.locate(end.figure.club)) < 0.001
+    expect film.shot(time).boulders == end.boulders
+  })
+}
+
+fn try_every_wriggle(gully: Gully, look: fn(Rest, Outcome)) {
+  var seen = Set.of([Position(gully.start.scene)])
+  var waiting: List<Rest> = [gully.start]
+  while waiting.pop() is some(rest) {
+    if is_home(rest.scene, gully.ferns) { continue }
+    for move in all_moves {
+      outcome = wriggle(rest.scene, move) catch _ { continue }
+      look(rest, outcome)
+      if seen.add(Position(outcome.rest.scene)) { waiting.push(outcome.rest) }
+    }
+  }
+}
+
+// A square may cut a corner by a twentieth of its side, which its rounded drawing leaves empty.
+const rim = [-0.45, 0.0, 0.45]
+
+fn is_drawn_clear(shot: Shot) -> Bool {
+  for middle in outer_squares(shot.figure) {
+    for x in rim {
+      for y in rim {
+        point = shot.figure.locate(middle + Point(x, y))
+        cell = Cell(point.x.floor().to_int_clamped(-9, 99), point.y.floor().to_int_clamped(-9, 99))
+        if shot.scene.ground.is_rock(cell) { return false }
+        if shot.boulders.any(boulder => distance(boulder, point) < 0.48) { return false }
+      }
+    }
+  }
+
+  true
+}
+
+// The squares that move, and the corners of the trunk.
+fn outer_squares(figure: Figure) -> List<Point> {
+  [
+    figure.club, figure.mid_tail, figure.head, figure.hind_foot, figure.front_foot,
+    Point(0.0, -1.0), Point(3.0, -1.0), Point(0.0, 1.0), Point(3.0, 1.0),
+  ]
+}
+
+fn distance(a: Point, b: Point) -> F64 { (a.x - b.x).hypot(a.y - b.y) }
