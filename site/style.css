@@ -6,6 +6,7 @@
   --ink: #2b2622;
   --paper: #fdf6e7;
   --sand: #f5e6c8;
+  --fern: #35701f;
   --steady: #12657d;
   --overbalanced: #c81e2e;
   --radius: 10px;
@@ -25,22 +26,28 @@
   display: flex;
   grid-column: 1 / -1;
   align-items: center;
-  gap: 0.25rem 1.5rem;
+  gap: 0.5rem;
   min-height: 3.4rem;
   padding: 0.4rem 1rem;
   background: #3b211b;
   color: var(--paper);
 }
 
-.game > header h1 { margin: 0; color: #f6b95f; font-size: 1.3rem; }
+.game > header h1 { margin: 0 1rem 0 0; color: #f6b95f; font-size: 1.3rem; }
 .game > header h2 { flex: 1; margin: 0; font-size: 1.05rem; font-weight: 400; }
+
+.game > header button { border: none; background: #ffffff1c; color: inherit; box-shadow: none; }
+.game > header button:hover { background: #ffffff38; }
+.game > header button:focus-visible { outline-color: var(--paper); }
 
 .game > main { position: relative; overflow: hidden; }
 
+/* The landscape spills over its edges, to lie behind the caption. */
 .picture {
   position: absolute;
   width: 100%;
-  height: 100%;
+  height: calc(100% - 3.8rem);
+  overflow: visible;
   user-select: none;
   touch-action: manipulation;
 }

@@ -3,6 +3,7 @@ import extra/undo
 import ./controls { Control }
 import ./gullies
 import ./projector
+import ./records
 import ./rules/ferns
 import ./rules/scene { Scene }
 import ./rules/swing { swing }
@@ -11,8 +12,8 @@ import ./words
 
 data Turn { rest: Rest, wriggles: Int = 0 }
 
-pub var gully_index = 0
-var turn = Turn { rest: gullies.all[0].start }
+pub var gully_index = records.last_opened
+var turn = Turn { rest: gullies.all[@gully_index].start }
 var history = undo.History<Turn>.new()
 
 // Why the latest move was refused, if it was.
@@ -26,6 +27,14 @@ pub live rest = @turn.rest
 pub live wriggles = @turn.wriggles
 pub live is_home = ferns.is_home(@rest.scene, @gully.ferns)
 pub live has_arrived = @is_home and not projector.is_running
+pub live is_leaning = @rest.lean is not none and not projector.is_rolling
+
+pub live next_index = if @gully_index + 1 < gullies.all.size {
+  some(@gully_index + 1)
+} else {
+  records.first_unsolved
+}
+
 pub live can_undo = @history.can_undo()
 
 pub live forecast = if @is_home or projector.is_running {
@@ -51,6 +60,7 @@ pub fn press(control: Control) {
 
   projector.play(@rest, outcome)
   go_on_to(Turn { rest: outcome.rest, wriggles: @wriggles + 1 })
+  if @is_home { records.note_arrival(@gully.name, @wriggles) }
 }
 
 pub fn take_back() {
@@ -64,6 +74,17 @@ pub fn restart() {
   if @wriggles == 0 { return }
   go_on_to(Turn { rest: @gully.start })
   projector.cut_to(@rest)
+}
+
+// Choosing the gully that's being played doesn't throw away the wriggles so far.
+pub fn open(index: Int) {
+  if index == @gully_index and not @is_home { return }
+  @gully_index = index
+  @turn = Turn { rest: @gully.start }
+  @history.clear()
+  projector.cut_to(@rest)
+  records.note_opening(@gully.name)
+  begin_turn()
 }
 
 fn go_on_to(take next: Turn) {

@@ -1,12 +1,13 @@
 // What the picture shows. The game moves on at once, and this catches up with it.
 import ./drawing/film { Film, Shot }
 import ./gullies
+import ./records
 import ./rules/wriggle { Outcome, Rest }
 
 // A hidden tab gets no frames, so a long gap counts as this many milliseconds.
 const longest_frame = 100.0
 
-pub var shot = Shot(gullies.all[0].start)
+pub var shot = Shot(gullies.all[records.last_opened].start)
 var has_roll = false
 
 pub live is_running = play.running

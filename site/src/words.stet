@@ -36,3 +36,10 @@ pub fn describe_margin(found: Margin?) -> Text {
   relation = if margin.inside > 0 { "inside" } else { "past" }
   "{margin.squares().abs().to_fixed(2)} squares {relation} the {margin.side.name} edge"
 }
+
+pub const leaning = "Its weight is past the edge, but it can't roll from here, so it leans."
+
+pub fn praise(wriggles: Int, par: Int) -> Text {
+  verdict = if wriggles <= par { "Nobody can do it in fewer." } else { "It can be done in {par}." }
+  "On its feet in {wriggles} wriggles! {verdict}"
+}

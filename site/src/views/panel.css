@@ -12,10 +12,3 @@
 
 .tools { display: flex; gap: 0.5rem; }
 .tools button { flex: 1; padding-inline: 0.4rem; touch-action: manipulation; }
-
-.commentary {
-  margin: 0;
-  padding: 0.7rem 0.85rem;
-  border-radius: var(--radius);
-  background: var(--sand);
-}

@@ -3,12 +3,19 @@ import icons { Icon }
 import ./gauge { Gauge }
 import ./pad { Pad }
 import ../game
+import ../records
 
 pub view Panel() {
   <aside class="panel">
     <dl class="score">
       <div><dt>"Wriggles"</dt><dd id="wriggles">{game.wriggles}</dd></div>
-      <div><dt>"Fewest possible"</dt><dd id="par">{game.gully.par()}</dd></div>
+      <div><dt>"Par"</dt><dd id="par">{game.gully.par()}</dd></div>
+      <div>
+        <dt>"Your best"</dt>
+        <dd id="best">
+          if records.fewest(game.gully) is some(best) { {best} } else { "–" }
+        </dd>
+      </div>
     </dl>
     <Gauge/>
     <Pad/>
@@ -20,11 +27,5 @@ pub view Panel() {
         <Icon name={icons.rotate_ccw}/>"Restart"
       </button>
     </div>
-    <p class="commentary" role="status">{commentary()}</p>
   </aside>
-}
-
-fn commentary() -> Text {
-  if game.is_home { return "On its feet, and lunch is served." }
-  game.excuse else game.gully.advice
 }

@@ -1,0 +1,34 @@
+.caption {
+  position: absolute;
+  inset: auto 0.6rem 0.6rem;
+  display: flex;
+  align-items: center;
+  gap: 0.8rem;
+  width: fit-content;
+  max-width: 40rem;
+  margin-inline: auto;
+  padding: 0.55rem 1rem;
+  border-radius: var(--radius);
+  background: var(--paper);
+  box-shadow: 0 3px 0 #5c2a1f66;
+}
+
+p { margin: 0; font-size: 1rem; line-height: 1.3; text-align: center; }
+button { flex: none; font-size: 1rem; }
+
+.arrived { max-width: none; background: #f0f8dc; font-size: 1.5rem; }
+.arrived p { font-weight: 600; text-align: start; }
+
+@media (max-width: 40rem) {
+  .caption { gap: 0.5rem; padding: 0.4rem 0.6rem; }
+  p, button { font-size: 0.85rem; }
+  .arrived { font-size: 0.9rem; }
+}
+
+@media (prefers-reduced-motion: no-preference) {
+  .arrived { animation: pop 0.35s cubic-bezier(0.3, 1.6, 0.6, 1); }
+}
+
+@keyframes pop {
+  from { scale: 0.7; opacity: 0; }
+}

@@ -1,0 +1,29 @@
+// The words under the picture, which give way to the result when the animal arrives.
+import icons { Icon }
+import ./fronds { Fronds }
+import ../game
+import ../rules/score { award }
+import ../words
+
+pub view Caption(on.choose) {
+  <div class="caption" class.arrived={game.has_arrived}>
+    if game.has_arrived { <Fronds earned={award(game.wriggles, game.gully.par())}/> }
+    <p class="commentary" role="status">{commentary()}</p>
+    if game.has_arrived {
+      if game.next_index is some(next) {
+        <button class="primary" autofocus on.click={game.open(next)}>
+          "Next gully" <Icon name={icons.arrow_right}/>
+        </button>
+      } else {
+        <button class="primary" autofocus on.click={on.choose()}>"All done!"</button>
+      }
+    }
+  </div>
+}
+
+fn commentary() -> Text {
+  if game.has_arrived { return words.praise(game.wriggles, game.gully.par()) }
+  if game.excuse is some(excuse) { return excuse }
+  if game.is_leaning { return words.leaning }
+  game.gully.advice
+}
