@@ -48,6 +48,7 @@ fn after_swing(scene: Scene, control: Control?) -> Scene? {
   swung.to
 }
 
+pub fn drop_excuse() { @excuse = none }
 pub fn consider(control: Control?) { @considered = control }
 
 // A press can cut a plain swing short. During a roll, nobody can know what it would do.

@@ -1,6 +1,7 @@
 // How the page speaks of parts and moves.
 import ./margin { Margin }
 import ./rules/pose { Move, Part }
+import ./rules/search { Finding }
 import ./rules/swing { Refusal }
 
 pub fn part_name(part: Part) -> Text { part.name.replace("_", " ") }
@@ -42,4 +43,11 @@ pub const leaning = "Its weight is past the edge, but it can't roll from here, s
 pub fn praise(wriggles: Int, par: Int) -> Text {
   verdict = if wriggles <= par { "Nobody can do it in fewer." } else { "It can be done in {par}." }
   "On its feet in {wriggles} wriggles! {verdict}"
+}
+
+pub const stuck = "It's stuck! No wriggles can get it to the ferns from here. Undo, or restart."
+
+pub fn hint(found: Finding?) -> Text {
+  :route(moves) = (found else return "Looking for a way…") else return stuck
+  "{describe(moves[0])}. The ferns are {moves.size.with_noun("wriggle", "wriggles")} away."
 }

@@ -3,6 +3,7 @@ import icons { Icon }
 import ./fronds { Fronds }
 import ../game
 import ../rules/score { award }
+import ../scout
 import ../words
 
 pub view Caption(on.choose) {
@@ -24,6 +25,8 @@ pub view Caption(on.choose) {
 fn commentary() -> Text {
   if game.has_arrived { return words.praise(game.wriggles, game.gully.par()) }
   if game.excuse is some(excuse) { return excuse }
+  if scout.is_stuck { return words.stuck }
+  if scout.is_asked { return words.hint(scout.finding) }
   if game.is_leaning { return words.leaning }
   game.gully.advice
 }

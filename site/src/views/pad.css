@@ -35,3 +35,15 @@
 .handle { cursor: pointer; -webkit-tap-highlight-color: transparent; }
 .handle .token { transition: scale 0.1s; }
 .handle:hover .token { scale: 1.2; }
+.target { fill: transparent; }
+
+.pad button.hinted { background: #fff3a8; box-shadow: 0 0 0 3px #f2c200; }
+.hinted .target { fill: #ffe14dc0; stroke: var(--ink); stroke-width: 0.04; }
+
+@media (prefers-reduced-motion: no-preference) {
+  .hinted .target { animation: beckon 0.6s ease-in-out infinite alternate; }
+}
+
+@keyframes beckon {
+  to { scale: 0.75; }
+}

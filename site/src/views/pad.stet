@@ -3,6 +3,7 @@ import widgets/shortcuts { KeyCaps }
 import ../controls { Control }
 import ../game
 import ../projector
+import ../scout
 import ../words
 
 pub view Pad() {
@@ -18,6 +19,7 @@ view PadButton(control: Control) {
   <button
     class="part-{control.part.name}"
     class.shut={projector.is_rolling or not control.is_open(scene)}
+    class.hinted={scout.hint == control.move(scene.animal.pose)}
     aria-label={words.describe(control.move(scene.animal.pose))}
     disabled={game.has_arrived}
     on.click={game.press(control)}
@@ -43,13 +45,14 @@ pub view Handles() {
       if control.is_open(scene) and control.arrow(scene) is some(arrow) {
         <g
           class="handle handle-{control.name} part-{control.part.name}"
+          class.hinted={scout.hint == control.move(scene.animal.pose)}
           transform="translate({arrow.at.svg()})"
           role="presentation"
           on.click={game.press(control)}
           on.pointermove={game.consider(control)}
           on.pointerleave={game.consider(none)}
         >
-          <circle r=".7" fill="transparent"/>
+          <circle class="target" r=".7"/>
           <Token degrees={arrow.degrees}/>
         </g>
       }

@@ -4,6 +4,7 @@ import ./gauge { Gauge }
 import ./pad { Pad }
 import ../game
 import ../records
+import ../scout
 
 pub view Panel() {
   <aside class="panel">
@@ -20,11 +21,18 @@ pub view Panel() {
     <Gauge/>
     <Pad/>
     <div class="tools">
-      <button disabled={not game.can_undo} on.click={game.take_back()}>
+      <button
+        class.primary={scout.is_stuck}
+        disabled={not game.can_undo}
+        on.click={game.take_back()}
+      >
         <Icon name={icons.undo_2}/>"Undo"
       </button>
       <button disabled={game.wriggles == 0} on.click={game.restart()}>
         <Icon name={icons.rotate_ccw}/>"Restart"
+      </button>
+      <button disabled={game.has_arrived} on.click={scout.ask()}>
+        <Icon name={icons.lightbulb}/>"Hint"
       </button>
     </div>
   </aside>
