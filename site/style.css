@@ -33,8 +33,9 @@
   color: var(--paper);
 }
 
-.game > header h1 { margin: 0 1rem 0 0; color: #f6b95f; font-size: 1.3rem; }
-.game > header h2 { flex: 1; margin: 0; font-size: 1.05rem; font-weight: 400; }
+.titles { display: flex; flex: 1; flex-wrap: wrap; align-items: baseline; gap: 0 1.5rem; }
+.titles h1 { margin: 0; color: #f6b95f; font-size: 1.3rem; }
+.titles h2 { margin: 0; font-size: 1.05rem; font-weight: 400; }
 
 .game > header button { border: none; background: #ffffff1c; color: inherit; box-shadow: none; }
 .game > header button:hover { background: #ffffff38; }
@@ -51,3 +52,7 @@
   user-select: none;
   touch-action: manipulation;
 }
+
+.hour-morning { --zenith: #a9d6d2; --haze: #fbeccb; --horizon: #fbd5a5; --far-hills: #f3cfab; --near-hills: #edbf9b; }
+.hour-noon { --zenith: #7dbde6; --haze: #cfeaf2; --horizon: #f6f1d8; --far-hills: #cfdcd8; --near-hills: #c9cdbc; }
+.hour-evening { --zenith: #8a7cb8; --haze: #f5b3a6; --horizon: #ffd28c; --far-hills: #e2a8a4; --near-hills: #d39b9f; }

@@ -1,34 +1,50 @@
-import icons { Icon }
+import icons { Drawing, Icon }
 import widgets/shortcuts
 import ./commands
 import ./game
+import ./gullies
 import ./views/caption { Caption }
 import ./views/chooser { Chooser }
+import ./views/help { Help }
 import ./views/panel { Panel }
-import ./views/stage { Stage }
+import ./views/stage { Hour, Stage }
 
-var is_choosing = false
+type Overlay = chooser | help
+
+var overlay: Overlay? = none
 var listener = shortcuts.Listener()
 
+// The day wears on from the first gully to the last.
+live hour = Hour.all[game.gully_index * Hour.all.size / gullies.all.size]
+
+fn hear_key(event: KeyEvent) {
+  if @listener.press(event, commands.all) is some(order) { commands.carry_out(order) }
+}
+
 view Page() {
-  <div
-    class="game light"
-    on.keydown={
-      if @listener.press(event, commands.all) is some(order) { commands.carry_out(order) }
-    }
-  >
-    <header>
-      <h1>"Right the Ankylosaur"</h1>
-      <h2>"{game.gully_index + 1}. {game.gully.name}"</h2>
-      <button aria-label="Gullies" on.click={@is_choosing = true}>
-        <Icon name={icons.layout_grid}/><span class="wide-only">"Gullies"</span>
-      </button>
-    </header>
+  <div class="game light" on.keydown={hear_key(event)}>
+    <Header/>
     <main>
-      <Stage gully={game.gully}/>
-      <Caption on.choose={@is_choosing = true}/>
+      <Stage gully={game.gully} hour={@hour}/>
+      <Caption on.choose={@overlay = :chooser}/>
     </main>
     <Panel/>
-    if @is_choosing { <Chooser on.close={@is_choosing = false}/> }
+    if @overlay == :chooser { <Chooser on.close={@overlay = none}/> }
+    if @overlay == :help { <Help on.close={@overlay = none}/> }
   </div>
+}
+
+view Header() {
+  <header>
+    <div class="titles">
+      <h1>"Right the Ankylosaur"</h1>
+      <h2>"{game.gully_index + 1}. {game.gully.name}"</h2>
+    </div>
+    <HeaderButton label="Gullies" icon={icons.layout_grid} on.click={@overlay = :chooser}/>
+    <HeaderButton label="Help" icon={icons.circle_question_mark} on.click={@overlay = :help}/>
+  </header>
+}
+
+view HeaderButton(label: Str, icon: Drawing, ...button) {
+  <button aria-label={label} ...><Icon name={icon}/><span class="wide-only">{label}</span></button>
 }

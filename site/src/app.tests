@@ -10,7 +10,7 @@ test "the first gully shows the animal on its back, and moss by the ferns" {
   expect transform_of(tab, ".dinosaur") == on_its_back
   expect transform_of(tab, ".club") == "translate(-1.000 2.000)"
   expect transform_of(tab, ".head") == "translate(5.000 0.000)"
-  expect transform_of(tab, ".ferns") == "translate(16.500 11.000)"
+  expect transform_of(tab, ".picture .ferns") == "translate(16.500 11.000)"
 
   // The fifth square within reach is rock.
   expect tab.count(css(".moss")) == 4
@@ -36,6 +36,19 @@ test "an arrow lies in its part's path, and points the way that it goes" {
   expect tab.count(css(".handle")) == 4
 }
 
+test "where it can't roll, it leans and says so, and its arrows lean with it" {
+  tab = open_tab("/")
+  tab.click("Gullies")
+  tab.click(css("li:nth-child(10) button"))
+  play(tab, "w s z q")
+  expect text_of(tab, ".commentary").ends_with("so it leans.")
+  expect tab.count(css(".footing.over")) == 1
+
+  // It has turned 36 degrees about (3, 13), from having its origin at (3.5, 10.5).
+  expect transform_of(tab, ".dinosaur") == "translate(4.874 11.271) rotate(216.0) scale(-1 1)"
+  expect transform_of(tab, ".handle-tail_to_belly path") == "rotate(-99)"
+}
+
 test "a refused move says why, and isn't counted" {
   tab = open_tab("/")
   play(tab, "w")
@@ -56,4 +69,15 @@ test "Undo takes back a wriggle, or a restart" {
   expect transform_of(tab, ".dinosaur") == tumbled and text_of(tab, "#wriggles") == "3"
   play(tab, "u")
   expect transform_of(tab, ".dinosaur") == on_its_back and text_of(tab, "#wriggles") == "2"
+}
+
+test "the help lists the keys, which work again once it's closed" {
+  tab = open_tab("/")
+  tab.click("Help")
+  expect tab.has_text(css("dialog"), "The club weighs 9, the head 2")
+  expect tab.has_text(css("dl.shortcuts"), "Splay the front leg")
+  tab.press("escape")
+  tab.click("Show its squares and weights")
+  play(tab, "q")
+  expect tab.count(css("dialog")) == 0 and text_of(tab, "#wriggles") == "1"
 }

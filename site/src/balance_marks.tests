@@ -42,3 +42,13 @@ test "pointing at a wriggle shows where it would put the balance, without making
   tab.focus("Splay the front leg")
   expect text_of(tab, "#forecast") == "Next: 0.39 squares inside the right edge"
 }
+
+test "the squares and their weights can be shown, and stay on after a reload" {
+  tab = open_tab("/")
+  expect tab.count(css(".squares rect")) == 0
+  tab.click("Show its squares and weights")
+  tab.reload()
+  play(tab, "q")
+  expect tab.count(css(".squares rect")) == 19 and text_of(tab, ".heavy") == "9|2"
+  expect tab.attribute(css(".heavy", text: "9"), "transform") == "translate(9.500 2.500)"
+}

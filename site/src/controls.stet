@@ -1,9 +1,11 @@
 // The six controls, and what each would do in a scene.
 import widgets/shortcuts { Keys }
+import ./drawing/film { Shot }
 import ./drawing/point { Point }
 import ./rules/pose { Move, Part, Pose, Way }
 import ./rules/scene { Scene }
 import ./rules/swing { swing }
+import ./rules/wriggle { Rest }
 
 // A leg has only two poses, so one control does for both ways.
 pub table Control | part: Part | way: Way? | keys: Keys {
@@ -28,15 +30,12 @@ pub fn Control.is_open(self, scene: Scene) -> Bool {
 // It lies on the square that the part's tip would pass through, and points the way that it'd go.
 pub data Arrow { at: Point, degrees: F64 }
 
-// It's none if the part goes no further.
-pub fn Control.arrow(self, scene: Scene) -> Arrow? {
-  animal = scene.animal
-  move = @move(animal.pose)
-  midway = try animal.pose.swung(move)
-  end = try midway.swung(move)
-  travel = Point.at(animal.placement.locate(end.tip(move.part))) - Point.at(animal.tip(move.part))
-  Arrow {
-    at: Point.middle_of(animal.placement.locate(midway.tip(move.part))),
-    degrees: travel.degrees(),
-  }
+// It's none if the part goes no further. The arrows of an animal that leans lean with it.
+pub fn Control.arrow(self, rest: Rest) -> Arrow? {
+  pose = rest.scene.animal.pose
+  midway = try pose.swung(@move(pose))
+  end = try midway.swung(@move(pose))
+  figure = Shot(rest).figure
+  path = [pose, midway, end].map(stage => figure.locate(Point.at(stage.tip(@part))))
+  Arrow { at: path[1], degrees: (path[2] - path[0]).degrees() }
 }

@@ -1,6 +1,5 @@
 // These try every wriggle from every position that a player can reach. They look at what would be
 // drawn, with geometry of their own.
-import ./drawing/figure { Figure }
 import ./drawing/film { Film, Shot }
 import ./drawing/point { Point }
 import ./rules/ferns { is_home }
@@ -71,7 +70,7 @@ fn try_every_wriggle(gully: Gully, look: fn(Rest, Outcome)) {
 const rim = [-0.45, 0.0, 0.45]
 
 fn is_drawn_clear(shot: Shot) -> Bool {
-  for middle in outer_squares(shot.figure) {
+  for (middle, _) in shot.figure.squares {
     for x in rim {
       for y in rim {
         point = shot.figure.locate(middle + Point(x, y))
@@ -83,14 +82,6 @@ fn is_drawn_clear(shot: Shot) -> Bool {
   }
 
   true
-}
-
-// The squares that move, and the corners of the trunk.
-fn outer_squares(figure: Figure) -> List<Point> {
-  [
-    figure.club, figure.mid_tail, figure.head, figure.hind_foot, figure.front_foot,
-    Point(0.0, -1.0), Point(3.0, -1.0), Point(0.0, 1.0), Point(3.0, 1.0),
-  ]
 }
 
 fn distance(a: Point, b: Point) -> F64 { (a.x - b.x).hypot(a.y - b.y) }

@@ -16,6 +16,7 @@ pub data Figure {
   hind_foot: Point,
   front_foot: Point,
   center: Point,
+  squares: List<(Point, Int)>,  // Each has its weight.
 }
 
 pub fn Figure.new(animal: Animal) -> Figure {
@@ -32,6 +33,7 @@ pub fn Figure.new(animal: Animal) -> Figure {
     hind_foot: Point.at(pose.tip(:hind_leg)),
     front_foot: Point.at(pose.tip(:front_leg)),
     center: Point(F64(center.x), F64(center.y)) / F64(center.divisor) - Point(0.5, 0.5),
+    squares: upright.squares.map(square => (Point.at(square.cell), square.weight)),
   }
 }
 
@@ -64,5 +66,9 @@ pub fn Figure.toward(self, other: Figure, share: F64) -> Figure {
     hind_foot: @hind_foot.toward(other.hind_foot, share),
     front_foot: @front_foot.toward(other.front_foot, share),
     center: @center.toward(other.center, share),
+    squares: List.filled_by(
+      @squares.size,
+      i => (@squares[i].0.toward(other.squares[i].0, share), @squares[i].1),
+    ),
   }
 }

@@ -1,6 +1,6 @@
 import json { Json }
 
-const wriggles_to_spare = 3
+pub const wriggles_to_spare = 3
 
 // Three fronds are for the fewest wriggles possible, two for coming close, and one for arriving.
 pub fn award(wriggles: Int, par: Int) -> Int {

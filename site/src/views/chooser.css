@@ -31,4 +31,3 @@ button[aria-current="true"] { box-shadow: 0 0 0 2px var(--primary); }
 .standing { display: flex; align-items: center; justify-content: space-between; }
 .thumbnail { width: 100%; height: auto; aspect-ratio: 5 / 3; border-radius: 6px; background: linear-gradient(#bfded3, #fbe4bb 60%); }
 .land { fill: #b8633f; }
-.sprig { fill: none; stroke: var(--fern); stroke-width: 0.5; stroke-linecap: round; stroke-linejoin: round; }

@@ -2,7 +2,7 @@
 import icons { Icon }
 import ./dinosaur { Dinosaur }
 import ./fronds { Fronds }
-import ./landscape { Boulder }
+import ./landscape { Boulder, Ferns }
 import ./popup { Popup }
 import ../drawing/crags { Crags }
 import ../drawing/film { Shot }
@@ -52,7 +52,7 @@ view Thumbnail(gully: Gully) {
 
   <svg class="thumbnail" viewBox="-1 -1 {ground.width + 2} {ground.height + 1}" aria-hidden="true">
     <path class="land" d={Crags(ground).mass}/>
-    <path class="sprig" d="M{gully.ferns.x}.5 {gully.ferns.y}.8m-1-1l1 1v-1.8m1 .8l-1 1"/>
+    <Ferns cell={gully.ferns}/>
     for i, boulder in shot.boulders key i { <Boulder middle={boulder}/> }
     <Dinosaur figure={shot.figure} mood={:startled}/>
   </svg>

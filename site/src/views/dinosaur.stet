@@ -31,8 +31,11 @@ view Tail(middle: Point, club: Point) {
   }
   <g class="club" transform="translate({club.svg()})">
     <g transform="rotate({(club - middle).degrees()})">
-      <path class="bone" d="M-.46 0C-.5-.6.36-.6.38-.2Q.56 0 .38.2C.36.6-.5.6-.46 0Z"/>
-      <path class="crease" d="M-.44 0H.2M.38-.2Q.08 0 .38.2"/>
+      <path
+        class="bone"
+        d="M-.42 0Q-.56-.48-.2-.48H.15Q.55-.5.44-.16Q.54 0 .44.16Q.55.5.15.48H-.2Q-.56.48-.42 0Z"
+      />
+      <path class="crease" d="M-.42 0H.26M.44-.16Q.1 0 .44.16"/>
       <path class="shine" d="M-.25-.22Q-.1-.35.1-.3"/>
     </g>
   </g>
@@ -57,10 +60,10 @@ view Neck(head: Point) {
 view Head(middle: Point, mood: Mood) {
   <g class="head" transform="translate({middle.svg()})">
     <path class="horn" d="M-.42-.1L-.66-.48L-.16-.4ZM-.42.08L-.62.46L-.16.38Z"/>
-    <path class="jaw" d="M-.3.15H.44Q.44.46.05.46Q-.3.46-.3.15Z"/>
+    <path class="jaw" d="M-.3.15H.46Q.5.48.2.47H.05Q-.3.46-.3.15Z"/>
     <path
       class="skin"
-      d="M-.5 0Q-.5-.47-.05-.47Q.25-.47.4-.22Q.54-.04.48.2Q.2.28-.05.2Q-.15.42-.3.36Q-.5.26-.5 0Z"
+      d="M-.5 0Q-.5-.48-.05-.48Q.3-.48.44-.36Q.54-.2.49.2Q.2.28-.05.2Q-.15.42-.3.36Q-.5.26-.5 0Z"
     />
     <circle class="ink" cx=".35" cy="-.04" r=".035"/>
     <circle class="blush" cx="-.25" cy=".13" r=".1"/>

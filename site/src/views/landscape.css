@@ -1,10 +1,13 @@
 path { stroke-linecap: round; stroke-linejoin: round; }
 
+.zenith { stop-color: var(--zenith); }
+.haze { stop-color: var(--haze); }
+.horizon { stop-color: var(--horizon); }
 .sun { fill: #fffbea; }
 .cloud { stroke: #fffaf0; stroke-width: 0.6; opacity: 0.65; }
 .pterosaurs { fill: none; stroke: #8d9c94; stroke-width: 0.07; }
-.far { fill: #f3cfab; }
-.near { fill: #edbf9b; }
+.far { fill: var(--far-hills); }
+.near { fill: var(--near-hills); }
 .grid { fill: none; stroke: #7a4a2e; stroke-width: 0.04; opacity: 0.13; }
 
 .shade { fill: none; stroke: #6e2f22; stroke-width: 0.5; opacity: 0.25; }
@@ -22,7 +25,7 @@ path { stroke-linecap: round; stroke-linejoin: round; }
 .stem { fill: none; stroke: #2f6a2c; stroke-width: 0.05; }
 
 @media (prefers-reduced-motion: no-preference) {
-  .frond { animation: sway 2.6s ease-in-out infinite alternate; }
+  :global(.picture) .frond { animation: sway 2.6s ease-in-out infinite alternate; }
 }
 
 @keyframes sway {

@@ -7,13 +7,13 @@ import ../rules/ground { Ground }
 
 // It's drawn for a gully that's 24 by 14, and scaled to cover any other.
 pub view Sky(width: Int, height: Int) {
-  <linearGradient id="dusk" gradientUnits="userSpaceOnUse" x1="0" y1="-3" x2="0" y2="10">
-    <stop offset="0" stop-color="#a9d6d2"/>
-    <stop offset=".55" stop-color="#fbeccb"/>
-    <stop offset="1" stop-color="#fbd5a5"/>
+  <linearGradient id="sky" gradientUnits="userSpaceOnUse" x1="0" y1="-3" x2="0" y2="10">
+    <stop offset="0" class="zenith"/>
+    <stop offset=".55" class="haze"/>
+    <stop offset="1" class="horizon"/>
   </linearGradient>
   <g transform="scale({max(F64(width) / 24.0, F64(height) / 15.0)})">
-    <rect x="-60" y="-60" width="150" height="120" fill="url(#dusk)"/>
+    <rect x="-60" y="-60" width="150" height="120" fill="url(#sky)"/>
     <circle class="sun" cx="14.5" cy="4.6" r="2.6" opacity=".35"/>
     <circle class="sun" cx="14.5" cy="4.6" r="1.6"/>
     <path class="cloud" d="M2 .4h4M3.4-.1h1.8M10 1.9h3M11.4 2.4h3.2M18.6 1.3h3.6M19.4 .8h1.4"/>

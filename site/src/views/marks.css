@@ -18,3 +18,7 @@
 
 .forecast .plumb { stroke-dasharray: 0.08 0.14; }
 .forecast rect { fill: #fff8; stroke: var(--ink); stroke-width: 0.04; stroke-dasharray: 0.12; }
+
+.squares rect { fill: #fffaf080; stroke: var(--ink); stroke-width: 0.025; }
+.squares text { fill: var(--ink); font-size: 10px; text-anchor: middle; dominant-baseline: central; }
+.squares .heavy text { font-size: 16px; font-weight: 700; stroke: #fffaf0; stroke-width: 3px; paint-order: stroke; }

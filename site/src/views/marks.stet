@@ -1,9 +1,9 @@
 // What's drawn over the picture to explain the balance.
 import ../drawing/figure { Figure }
 import ../drawing/point { Point }
-import ../rules/animal { Animal }
 import ../rules/balance { outermost_edge, passed_edge }
 import ../rules/scene { Scene }
+import ../rules/wriggle { Rest }
 
 pub view BalancePoint(at: Point, ...g) {
   <g transform="translate({at.svg()})" ...>
@@ -39,17 +39,29 @@ view Line(path: Str, ...path) {
 }
 
 // Where a wriggle would put the squares that move, and the balance point, before any tumble.
-pub view Forecast(now: Animal, next: Scene) {
+pub view Forecast(now: Rest, next: Scene) {
   figure = Figure(next.animal)
   center = figure.locate(figure.center)
 
   <g class="forecast" class.over={passed_edge(next) is not none}>
     for i, square in next.animal.squares key i {
-      if now.squares.all(other => other.cell != square.cell) {
+      if now.lean is not none or now.scene.animal.squares.all(other => other.cell != square.cell) {
         <rect x={square.cell.x} y={square.cell.y} width="1" height="1" rx=".2"/>
       }
     }
     <Line class="plumb" path="M{center.svg()}v2"/>
     <circle transform="translate({center.svg()})" r=".15"/>
+  </g>
+}
+
+// The squares that the rules see, each with its weight.
+pub view Squares(figure: Figure) {
+  <g class="squares">
+    for i, (own, weight) in figure.squares key i {
+      <g class.heavy={weight > 1} transform="translate({figure.locate(own).svg()})">
+        <rect x="-.5" y="-.5" width="1" height="1" transform="rotate({figure.degrees})"/>
+        <text transform="scale(.04)">{weight}</text>
+      </g>
+    }
   </g>
 }

@@ -29,7 +29,7 @@ view PadButton(control: Control) {
     on.blur={game.consider(none)}
   >
     <svg viewBox="-.4 -.4 .8 .8" aria-hidden="true">
-      <Token degrees={control.arrow(scene)?.degrees}/>
+      <Token degrees={control.arrow(game.rest)?.degrees}/>
     </svg>
     <span>{words.part_name(control.part)}</span>
     <KeyCaps keys={control.keys}/>
@@ -42,7 +42,7 @@ pub view Handles() {
 
   <g aria-hidden="true">
     for control in Control.all {
-      if control.is_open(scene) and control.arrow(scene) is some(arrow) {
+      if control.is_open(scene) and control.arrow(game.rest) is some(arrow) {
         <g
           class="handle handle-{control.name} part-{control.part.name}"
           class.hinted={scout.hint == control.move(scene.animal.pose)}

@@ -12,3 +12,15 @@
 
 .tools { display: flex; gap: 0.5rem; }
 .tools button { flex: 1; padding-inline: 0.4rem; touch-action: manipulation; }
+
+.legend {
+  margin: auto 0 0;
+  padding: 0.6rem 0.8rem;
+  border-radius: var(--radius);
+  background: var(--sand);
+  font-size: 0.87rem;
+}
+
+.legend li { display: flex; align-items: center; gap: 0.6rem; margin: 0.2rem 0; }
+.legend svg { flex: none; width: 1.7rem; height: 1.7rem; }
+.bracket { fill: none; stroke: var(--steady); stroke-width: 0.8; stroke-linejoin: round; }

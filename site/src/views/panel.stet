@@ -1,10 +1,15 @@
 // The score, the commentary and the buttons.
 import icons { Icon }
 import ./gauge { Gauge }
+import ./landscape { Ferns }
+import ./marks { BalancePoint }
 import ./pad { Pad }
+import ../drawing/point { Point }
 import ../game
 import ../records
+import ../rules/grid { Cell }
 import ../scout
+import ../settings
 
 pub view Panel() {
   <aside class="panel">
@@ -35,5 +40,32 @@ pub view Panel() {
         <Icon name={icons.lightbulb}/>"Hint"
       </button>
     </div>
+    <label>
+      <input
+        type="checkbox"
+        role="switch"
+        checked={settings.shows_squares}
+        on.change={settings.show_squares(checked)}
+      />
+      "Show its squares and weights"
+    </label>
+    <Legend/>
   </aside>
+}
+
+view Legend() {
+  <ul class="legend">
+    <li>
+      <svg viewBox="-.4 -.4 .8 .8" aria-hidden="true"><BalancePoint at={Point {}}/></svg>
+      "Its balance point"
+    </li>
+    <li>
+      <svg viewBox="0 0 8 8" aria-hidden="true"><path class="bracket" d="M1 2v4h6V2"/></svg>
+      "Its support. Past either end, it tips."
+    </li>
+    <li>
+      <svg viewBox="-.8 -1.5 2.6 2.6" aria-hidden="true"><Ferns cell={Cell(0, 0)}/></svg>
+      "Stand it beside these."
+    </li>
+  </ul>
 }

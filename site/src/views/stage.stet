@@ -1,17 +1,20 @@
 // The picture of the gully.
 import ./dinosaur { Dinosaur, Mood }
 import ./landscape { Boulder, Ferns, Moss, Rock, Sky }
-import ./marks { BalancePoint, Footing, Forecast }
+import ./marks { BalancePoint, Footing, Forecast, Squares }
 import ./pad { Handles }
 import ../game
 import ../projector
 import ../rules/gully { Gully }
+import ../settings
 
-pub view Stage(gully: Gully) {
+pub type Hour = morning | noon | evening
+
+pub view Stage(gully: Gully, hour: Hour) {
   ground = gully.start.scene.ground
 
   <svg
-    class="picture"
+    class="picture hour-{hour.name}"
     viewBox="-0.4 -0.6 {F64(ground.width) + 0.8} {F64(ground.height) + 0.6}"
     preserveAspectRatio="xMidYMax"
     role="group"
@@ -23,7 +26,7 @@ pub view Stage(gully: Gully) {
     <Moss ground={ground} ferns={gully.ferns}/>
     <Action/>
     if game.forecast is some(next) {
-      <Forecast now={game.rest.scene.animal} next={next}/>
+      <Forecast now={game.rest} next={next}/>
     }
     if not projector.is_running and not game.is_home { <Handles/> }
   </svg>
@@ -36,6 +39,7 @@ view Action() {
 
   for i, boulder in shot.boulders key i { <Boulder middle={boulder}/> }
   <Dinosaur figure={shot.figure} mood={mood(shot.is_tumbling, game.has_arrived)}/>
+  if settings.shows_squares { <Squares figure={shot.figure}/> }
   if not shot.is_tumbling { <Footing scene={shot.scene} center={center}/> }
   <BalancePoint class="balance-point" at={center}/>
 }
