@@ -3,6 +3,7 @@ import widgets/shortcuts
 import ./commands
 import ./game
 import ./gullies
+import ./settings
 import ./views/caption { Caption }
 import ./views/chooser { Chooser }
 import ./views/help { Help }
@@ -42,6 +43,12 @@ view Header() {
     </div>
     <HeaderButton label="Gullies" icon={icons.layout_grid} on.click={@overlay = :chooser}/>
     <HeaderButton label="Help" icon={icons.circle_question_mark} on.click={@overlay = :help}/>
+    <HeaderButton
+      label="Sound"
+      icon={if settings.has_sound { icons.volume_2 } else { icons.volume_x }}
+      aria-pressed={settings.has_sound}
+      on.click={settings.toggle_sound()}
+    />
   </header>
 }
 

@@ -1,12 +1,12 @@
 import test_tabs { css, open_tab, wait }
-import ./reading { play, text_of, transform_of }
+import ./reading { open_muted, play, text_of, transform_of }
 
 with test_tabs
 
 const on_its_back = "translate(7.500 3.500) rotate(180.0) scale(1 1)"
 
 test "the first gully shows the animal on its back, and moss by the ferns" {
-  tab = open_tab("/")
+  tab = open_muted()
   expect transform_of(tab, ".dinosaur") == on_its_back
   expect transform_of(tab, ".club") == "translate(-1.000 2.000)"
   expect transform_of(tab, ".head") == "translate(5.000 0.000)"
@@ -17,7 +17,7 @@ test "the first gully shows the animal on its back, and moss by the ferns" {
 }
 
 test "a button, a key and an arrow in the picture each make one wriggle" {
-  tab = open_tab("/")
+  tab = open_muted()
   tab.click("Splay the front leg")
   wait(1s)
   expect tab.is_visible("Straighten the front leg")
@@ -30,14 +30,14 @@ test "a button, a key and an arrow in the picture each make one wriggle" {
 }
 
 test "an arrow lies in its part's path, and points the way that it goes" {
-  tab = open_tab("/")
+  tab = open_muted()
   expect transform_of(tab, ".handle-tail_to_back") == "translate(9.500 1.500)"
   expect transform_of(tab, ".handle-tail_to_back path") == "rotate(45)"
   expect tab.count(css(".handle")) == 4
 }
 
 test "where it can't roll, it leans and says so, and its arrows lean with it" {
-  tab = open_tab("/")
+  tab = open_muted()
   tab.click("Gullies")
   tab.click(css("li:nth-child(10) button"))
   play(tab, "w s z q")
@@ -50,7 +50,7 @@ test "where it can't roll, it leans and says so, and its arrows lean with it" {
 }
 
 test "a refused move says why, and isn't counted" {
-  tab = open_tab("/")
+  tab = open_muted()
   play(tab, "w")
   expect text_of(tab, ".commentary") == "The tail goes no further that way."
   play(tab, "z")
@@ -59,7 +59,7 @@ test "a refused move says why, and isn't counted" {
 }
 
 test "Undo takes back a wriggle, or a restart" {
-  tab = open_tab("/")
+  tab = open_muted()
   play(tab, "x q q")
   tumbled = transform_of(tab, ".dinosaur")
   expect tumbled != on_its_back
@@ -72,7 +72,7 @@ test "Undo takes back a wriggle, or a restart" {
 }
 
 test "the help lists the keys, which work again once it's closed" {
-  tab = open_tab("/")
+  tab = open_muted()
   tab.click("Help")
   expect tab.has_text(css("dialog"), "The club weighs 9, the head 2")
   expect tab.has_text(css("dl.shortcuts"), "Splay the front leg")

@@ -1,12 +1,12 @@
 // The figures here were worked out by hand for the first gully. The animal weighs 28, and lies on a
 // ledge that ends at x = 7.
 import test_tabs { css, open_tab }
-import ./reading { play, text_of, transform_of }
+import ./reading { open_muted, play, text_of, transform_of }
 
 with test_tabs
 
 test "the balance point, the supports and the margin are marked" {
-  tab = open_tab("/")
+  tab = open_muted()
 
   // Across: trunk 72, feet 12, neck 3.5, head 5, tail 17 and club 76.5 make 186.
   // Down: trunk 42, feet 3, neck 3.5, head 7, tail 6 and club 13.5 make 75.
@@ -25,7 +25,7 @@ test "the balance point, the supports and the margin are marked" {
 }
 
 test "pointing at a wriggle shows where it would put the balance, without making it" {
-  tab = open_tab("/")
+  tab = open_muted()
   play(tab, "q")
   expect text_of(tab, "#margin") == "Balance: exactly on the right edge"
   expect tab.count(css(".footing.over")) == 0
@@ -44,7 +44,7 @@ test "pointing at a wriggle shows where it would put the balance, without making
 }
 
 test "the squares and their weights can be shown, and stay on after a reload" {
-  tab = open_tab("/")
+  tab = open_muted()
   expect tab.count(css(".squares rect")) == 0
   tab.click("Show its squares and weights")
   tab.reload()

@@ -8,6 +8,7 @@ import ./rules/ferns
 import ./rules/scene { Scene }
 import ./rules/swing { swing }
 import ./rules/wriggle { Rest, wriggle }
+import ./sound
 import ./words
 
 data Turn { rest: Rest, wriggles: Int = 0 }
@@ -41,6 +42,12 @@ pub live forecast = if @is_home or projector.is_running {
   none
 } else {
   after_swing(@rest.scene, @considered)
+}
+
+task celebrate {
+  run while @has_arrived
+
+  sound.cheer()
 }
 
 fn after_swing(scene: Scene, control: Control?) -> Scene? {

@@ -1,5 +1,12 @@
 // Reads things back from the page, for the page tests.
-import test_tabs { BrowserTab, css, wait }
+import test_tabs { BrowserTab, css, open_tab, wait }
+
+// A test that makes a sound has to move to Chromium, which is slower.
+pub fn open_muted() -> BrowserTab {
+  tab = open_tab("/")
+  tab.store(:local, "has-sound", "false")
+  tab
+}
 
 // Presses each key, and lets the animal come to rest after it.
 pub fn play(tab: BrowserTab, keys: Str) {

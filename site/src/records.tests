@@ -1,11 +1,11 @@
 import test_tabs { css, open_tab, wait }
 import ./controls { Control }
-import ./reading { play, text_of, transform_of }
+import ./reading { open_muted, play, text_of, transform_of }
 
 with test_tabs
 
 test "arriving in the fewest wriggles earns three fronds, and leads to the next gully" {
-  tab = open_tab("/")
+  tab = open_muted()
   play(tab, "q q")
   tab.press("q")
   expect not tab.is_visible("Next gully")
@@ -22,7 +22,7 @@ test "arriving in the fewest wriggles earns three fronds, and leads to the next 
 }
 
 test "only a better score replaces the best, and it outlasts a reload" {
-  tab = open_tab("/")
+  tab = open_muted()
   play(tab, "x x x x q q q")
   expect text_of(tab, ".commentary") == "On its feet in 7 wriggles! It can be done in 3."
   expect tab.count(css(".earned")) == 1
@@ -36,8 +36,8 @@ test "only a better score replaces the best, and it outlasts a reload" {
 }
 
 test "two tabs keep each other's scores" {
-  first = open_tab("/")
-  second = open_tab("/")
+  first = open_muted()
+  second = open_muted()
   second.click("Gullies")
   second.click(css("li:nth-child(2) button"))
   play(second, "w w x")
@@ -48,7 +48,7 @@ test "two tabs keep each other's scores" {
 }
 
 test "the list holds the keys while it's open, and picking the same gully loses nothing" {
-  tab = open_tab("/")
+  tab = open_muted()
   play(tab, "q")
   tab.click("Gullies")
   play(tab, "q")
@@ -57,7 +57,7 @@ test "the list holds the keys while it's open, and picking the same gully loses 
 }
 
 test "another gully can be opened in the middle of a tumble, and its boulder knocked" {
-  tab = open_tab("/")
+  tab = open_muted()
   tab.press("q")
   tab.press("q")
   wait(500ms)
@@ -74,7 +74,7 @@ test "another gully can be opened in the middle of a tumble, and its boulder kno
 
 test "every gully's solution works at the keyboard" {
   set_time_limit(120s)
-  tab = open_tab("/")
+  tab = open_muted()
   tab.set_frame_rate(10)
   for gully in gullies.all {
     for move in gully.solution {

@@ -1,10 +1,10 @@
 import test_tabs { css, open_tab, wait }
-import ./reading { play, text_of }
+import ./reading { open_muted, play, text_of }
 
 with test_tabs
 
 test "a hint names the next wriggle, marks its button and arrow, and goes once it's used" {
-  tab = open_tab("/")
+  tab = open_muted()
   play(tab, "w h")
   expect text_of(tab, ".commentary")
     == "Swing the tail toward the back. The ferns are 3 wriggles away."
@@ -17,7 +17,7 @@ test "a hint names the next wriggle, marks its button and arrow, and goes once i
 }
 
 test "hints lead home from a position that isn't on the gully's own solution" {
-  tab = open_tab("/")
+  tab = open_muted()
   play(tab, "x a q q")
   for _ in 0..12 {
     if tab.is_visible("Next gully") { break }
@@ -30,7 +30,7 @@ test "hints lead home from a position that isn't on the gully's own solution" {
 }
 
 test "a dead end is announced, until it's undone" {
-  tab = open_tab("/")
+  tab = open_muted()
   tab.click("Gullies")
   tab.click(css("li:nth-child(4) button"))
   play(tab, "w z w q q q q z x")

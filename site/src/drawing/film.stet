@@ -3,6 +3,7 @@
 import ./figure { Figure }
 import ./point { Point }
 import ../rules/boulders { Run }
+import ../rules/grid { Cell }
 import ../rules/scene { Scene }
 import ../rules/swing { Swing }
 import ../rules/tilt { Tilt, whole }
@@ -30,7 +31,12 @@ pub fn Shot.new(rest: Rest) -> Shot {
 
 data Keyframe { time: F64, figure: Figure, scene: Scene, is_tumbling: Bool = false }
 
-pub type Film { keyframes: List<Keyframe>, runs: List<(F64, Run)> = [] }
+pub type Noise = grunt | creak | knock | thud
+
+// A noise, and the places where it raises dust.
+pub data Cue { time: F64, noise: Noise, dust: List<Point> }
+
+pub type Film { keyframes: List<Keyframe>, runs: List<(F64, Run)> = [], cues: List<Cue> = [] }
 
 pub fn Film.new(before: Rest, outcome: Outcome) -> Film {
   first = Keyframe { time: 0.0, figure: Shot(before).figure, scene: before.scene }
@@ -45,6 +51,7 @@ pub fn Film.new(before: Rest, outcome: Outcome) -> Film {
   }
 
   if outcome.rest.lean is some(tip) { film.add_lean(tip) }
+  if film.is_under_way() { film.add_cue(:thud, outcome.rest.scene.supports()) }
   film
 }
 
@@ -54,6 +61,11 @@ fn Film.is_under_way(self) -> Bool { @keyframes[@keyframes.size - 1].is_tumbling
 
 fn Film.add(edit self, duration: F64, figure: Figure, scene: Scene, is_tumbling: Bool = false) {
   @keyframes.push(Keyframe { time: @length() + duration, figure, scene, is_tumbling })
+}
+
+fn Film.add_cue(edit self, noise: Noise, struck: [Cell]) {
+  dust = struck.map(cell => Point.at(cell) + Point(0.5, 0.0))
+  @cues.push(Cue { time: @length(), noise, dust })
 }
 
 // An animal that was leaning heaves itself level before it wriggles.
@@ -72,6 +84,7 @@ fn Film.add_lean(edit self, tip: Tip) {
 }
 
 fn Film.add_swing(edit self, swing: Swing) {
+  @add_cue(:grunt, [])
   @add(stage_time, Figure(swing.midway.animal), swing.from)
   @add(stage_time, Figure(swing.to.animal), swing.from)
 }
@@ -85,10 +98,12 @@ fn Film.add_fall(edit self, from: Scene, to: Scene) {
 fn Film.add_roll(edit self, tip: Tip) {
   sluggishness = if @is_under_way() { 40.0 } else { 130.0 }
   if not @is_under_way() { @add(teeter_time, Figure(tip.scene.animal), tip.scene) }
+  @add_cue(:creak, [])
   for count, frame in tip.frames {
     last = tip.tilt_after(count)
     for run in frame.runs {
       @runs.push((@length(), run))
+      @add_cue(:knock, run.path[..1])
       pause = boulder_time_per_square * F64(min(run.path.size - 1, head_start))
       @add_tilt(pause, tip, last)
     }
@@ -116,6 +131,10 @@ fn Film.add_tilt(edit self, duration: F64, tip: Tip, tilt: Tilt) {
 pub fn Film.is_over(self, time: F64) -> Bool {
   time >= @length()
     and @runs.all(((start, run)) => time >= start + boulder_time_per_square * F64(run.path.size))
+}
+
+pub fn Film.cues_between(self, from: F64, to: F64) -> List<Cue> {
+  @cues.filter(cue => from <= cue.time < to)
 }
 
 pub fn Film.shot(self, time: F64) -> Shot {

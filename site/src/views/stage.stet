@@ -1,8 +1,10 @@
 // The picture of the gully.
 import ./dinosaur { Dinosaur, Mood }
+import ./effects { Dust, FlyingLeaves }
 import ./landscape { Boulder, Ferns, Moss, Rock, Sky }
 import ./marks { BalancePoint, Footing, Forecast, Squares }
 import ./pad { Handles }
+import ../drawing/point { Point }
 import ../game
 import ../projector
 import ../rules/gully { Gully }
@@ -25,6 +27,8 @@ pub view Stage(gully: Gully, hour: Hour) {
     <Rock ground={ground}/>
     <Moss ground={ground} ferns={gully.ferns}/>
     <Action/>
+    for i, puff in projector.dust key i { <Dust at={puff}/> }
+    if game.has_arrived { <FlyingLeaves at={Point.middle_of(gully.ferns)}/> }
     if game.forecast is some(next) {
       <Forecast now={game.rest} next={next}/>
     }
