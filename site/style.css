@@ -56,3 +56,16 @@
 .hour-morning { --zenith: #a9d6d2; --haze: #fbeccb; --horizon: #fbd5a5; --far-hills: #f3cfab; --near-hills: #edbf9b; }
 .hour-noon { --zenith: #7dbde6; --haze: #cfeaf2; --horizon: #f6f1d8; --far-hills: #cfdcd8; --near-hills: #c9cdbc; }
 .hour-evening { --zenith: #8a7cb8; --haze: #f5b3a6; --horizon: #ffd28c; --far-hills: #e2a8a4; --near-hills: #d39b9f; }
+
+/* On a narrow screen, the panel goes under the picture. */
+@media (max-width: 56rem) and (orientation: portrait) {
+  .game { grid-template: auto minmax(18rem, 1fr) auto / minmax(0, 1fr); height: auto; min-height: 100dvh; }
+  .game > header { padding-inline: 0.7rem; }
+  .titles { flex-direction: column; }
+  .titles h1 { font-size: 1rem; }
+  .titles h2 { font-size: 0.9rem; }
+}
+
+@media (max-height: 30rem) {
+  .game > header { min-height: 0; padding-block: 0.2rem; }
+}

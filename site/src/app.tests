@@ -81,3 +81,17 @@ test "the help lists the keys, which work again once it's closed" {
   play(tab, "q")
   expect tab.count(css("dialog")) == 0 and text_of(tab, "#wriggles") == "1"
 }
+
+test "on a phone, the picture and the buttons fit on one screen" {
+  tab = open_muted()
+  (width, height) = each((390, 700), (780, 370))
+  tab.resize(width, height)
+  expect not tab.overflows_horizontally(css("html"))
+  hint = tab.bounding_box("Hint")
+  expect hint.y + hint.height <= F64(height)
+}
+
+test "random clicks and reloads don't break it" {
+  set_time_limit(120s)
+  open_muted().run_random_steps(60)
+}

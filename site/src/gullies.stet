@@ -8,8 +8,7 @@ pub const all = plans.map(plan => Gully(plan) catch _ { panic("a gully has a fla
 const plans: List<Plan> = [
   Plan {
     name: "The Brink",
-    advice: "Get it on its feet by the ferns. Press the orange arrow to swing its heavy tail, "
-      + "until the balance point passes the edge.",
+    advice: "Get it on its feet by the ferns. Press the orange arrow to swing its heavy tail.",
     facing: :right,
     pose: Pose { tail: 8 },
     solution: "t- t- t-",

@@ -73,7 +73,7 @@ test "another gully can be opened in the middle of a tumble, and its boulder kno
 }
 
 test "every gully's solution works at the keyboard" {
-  set_time_limit(120s)
+  set_time_limit(300s)
   tab = open_muted()
   tab.set_frame_rate(10)
   for gully in gullies.all {

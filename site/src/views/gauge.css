@@ -9,3 +9,9 @@ strong { color: var(--verdict); }
 .safe { fill: #d3e8e4; }
 .ledge { fill: #c9794c; stroke: #5c2a1f; stroke-width: 0.04; }
 .needle { fill: var(--verdict); }
+
+@media (max-width: 56rem) and (orientation: portrait), (max-height: 30rem) {
+  .gauge { display: flex; align-items: center; gap: 0.6rem; min-height: 2lh; line-height: 1.25; }
+  svg { flex: none; width: 9rem; margin: 0; }
+  #forecast { display: none; }
+}

@@ -22,3 +22,7 @@
 .squares rect { fill: #fffaf080; stroke: var(--ink); stroke-width: 0.025; }
 .squares text { fill: var(--ink); font-size: 10px; text-anchor: middle; dominant-baseline: central; }
 .squares .heavy text { font-size: 16px; font-weight: 700; stroke: #fffaf0; stroke-width: 3px; paint-order: stroke; }
+
+@media (max-width: 40rem), (max-height: 30rem) {
+  :global(.balance-point) > * { scale: 1.5; }
+}

@@ -47,3 +47,11 @@
 @keyframes beckon {
   to { scale: 0.75; }
 }
+
+@media (max-width: 40rem), (max-height: 30rem) {
+  .handle .token, .handle:hover .token { scale: 1.5; }
+}
+
+@media (hover: none) {
+  .pad :global(kbd) { display: none; }
+}

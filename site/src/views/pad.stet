@@ -52,7 +52,7 @@ pub view Handles() {
           on.pointermove={game.consider(control)}
           on.pointerleave={game.consider(none)}
         >
-          <circle class="target" r=".7"/>
+          <circle class="target" r=".62"/>
           <Token degrees={arrow.degrees}/>
         </g>
       }

@@ -24,3 +24,14 @@
 .legend li { display: flex; align-items: center; gap: 0.6rem; margin: 0.2rem 0; }
 .legend svg { flex: none; width: 1.7rem; height: 1.7rem; }
 .bracket { fill: none; stroke: var(--steady); stroke-width: 0.8; stroke-linejoin: round; }
+
+@media (max-height: 44rem) {
+  .legend { display: none; }
+}
+
+@media (max-width: 56rem) and (orientation: portrait), (max-height: 30rem) {
+  .panel { gap: 0.5rem; padding: 0.5rem 0.7rem 0.7rem; }
+  .score div { display: flex; align-items: baseline; gap: 0.4rem; }
+  .score dd { font-size: 1.2rem; }
+  .legend { display: none; }
+}
