@@ -1,5 +1,5 @@
 // How near the animal is to tipping, for the player to read.
-import ./rules/balance { center_of_weight, is_overbalanced, outermost_edge }
+import ./rules/balance { center_of_weight, is_overbalanced, leeway }
 import ./rules/grid { Side }
 import ./rules/scene { Scene }
 
@@ -13,11 +13,10 @@ pub fn margin_of(scene: Scene) -> Margin? {
     (margin.inside < 0) == (is_overbalanced(scene, :left) or is_overbalanced(scene, :right))
   }
 
-  center = center_of_weight(scene.animal)
-  left = center.x - (try outermost_edge(scene, :left)).corner.x * center.divisor
-  right = (try outermost_edge(scene, :right)).corner.x * center.divisor - center.x
+  left = try leeway(scene, :left)
+  right = try leeway(scene, :right)
   side = if left < right { Side.left } else { Side.right }
-  Margin { side, inside: min(left, right), divisor: center.divisor }
+  Margin { side, inside: min(left, right), divisor: center_of_weight(scene.animal).divisor }
 }
 
 pub fn Margin.squares(self) -> F64 { F64(@inside) / F64(@divisor) }

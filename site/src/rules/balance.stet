@@ -20,8 +20,20 @@ pub data Edge { corner: Cell, side: Side }
 
 // Of two supports in one column, it takes the higher.
 pub fn outermost_edge(scene: Scene, side: Side) -> Edge? {
+  claim (result is none) == every square in scene.animal.squares { not is_held_up(scene, square) }
+  claim if result is some(edge) { edge.side == side and is_outermost(scene, edge) }
+
   support = try scene.supports().max_by(cell => (side.outward(cell.x), -cell.y))
   Edge { corner: if side == :right { support.moved(1, 0) } else { support }, side }
+}
+
+// How far the center of weight is inside the edge on one side, times its divisor.
+pub fn leeway(scene: Scene, side: Side) -> Int? {
+  claim is_overbalanced(scene, side) == (result is some(inside) and inside < 0)
+
+  edge = try outermost_edge(scene, side)
+  center = center_of_weight(scene.animal)
+  side.outward(edge.corner.x * center.divisor - center.x)
 }
 
 // The edge that the center of weight has passed, if any. One that's right on an edge hasn't.
@@ -31,11 +43,10 @@ pub fn passed_edge(scene: Scene) -> Edge? {
     every side: Side { not is_overbalanced(scene, side) }
   }
 
-  center = center_of_weight(scene.animal)
-  left = try outermost_edge(scene, :left)
-  right = try outermost_edge(scene, :right)
-  if center.x < left.corner.x * center.divisor { return left }
-  if center.x > right.corner.x * center.divisor { return right }
+  for side in [Side.left, Side.right] {
+    if (try leeway(scene, side)) < 0 { return outermost_edge(scene, side) }
+  }
+
   none
 }
 
@@ -45,6 +56,23 @@ pub spec fn is_overbalanced(scene: Scene, side: Side) -> Bool {
   squares = scene.animal.squares
   (any square in squares { is_held_up(scene, square) }) and every square in squares {
     if is_held_up(scene, square) { is_center_beyond(squares, square.cell.x, side) }
+  }
+}
+
+// Some square that's held up reaches the edge, and none reaches past it.
+spec fn is_outermost(scene: Scene, edge: Edge) -> Bool {
+  squares = scene.animal.squares
+  (any square in squares { is_held_up(scene, square) and overhang(square, edge) == 0 })
+    and every square in squares {
+      if is_held_up(scene, square) { overhang(square, edge) <= 0 }
+    }
+}
+
+spec fn overhang(square: Square, edge: Edge) -> Int {
+  if edge.side == :right {
+    square.cell.x + 1 - edge.corner.x
+  } else {
+    edge.corner.x - square.cell.x
   }
 }
 

@@ -32,10 +32,7 @@ view Tail(middle: Point, club: Point) {
   <g class="club" transform="translate({club.svg()})">
     <g transform="rotate({(club - middle).degrees()})">
       <path class="horn" d="M-.47-.47L0-.3L.47-.47L.3 0L.47.47L0 .3L-.47.47L-.3 0Z"/>
-      <path
-        class="bone"
-        d="M-.44 0C-.62-.6.4-.62.42-.2Q.56 0 .42.2C.4.62-.62.6-.44 0Z"
-      />
+      <path class="bone" d="M-.44 0C-.62-.6.4-.62.42-.2Q.56 0 .42.2C.4.62-.62.6-.44 0Z"/>
       <path class="crease" d="M-.42 0H.26M.44-.16Q.1 0 .44.16"/>
       <path class="shine" d="M-.25-.22Q-.1-.35.1-.3"/>
     </g>
