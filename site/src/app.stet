@@ -18,7 +18,9 @@ var listener = shortcuts.Listener()
 // The day wears on from the first gully to the last.
 live hour = Hour.all[game.gully_index * Hour.all.size / gullies.all.size]
 
+// A key that's held down would otherwise run up the count.
 fn hear_key(event: KeyEvent) {
+  if event.repeat { return }
   if @listener.press(event, commands.all) is some(order) { commands.carry_out(order) }
 }
 

@@ -49,6 +49,14 @@ test "where it can't roll, it leans and says so, and its arrows lean with it" {
   expect transform_of(tab, ".handle-tail_to_belly path") == "rotate(-99)"
 }
 
+test "a key that's held down makes one wriggle" {
+  tab = open_muted()
+  tab.key_down("x")
+  tab.key_repeat("x")
+  tab.key_up("x")
+  expect text_of(tab, "#wriggles") == "1"
+}
+
 test "a refused move says why, and isn't counted" {
   tab = open_muted()
   play(tab, "w")
