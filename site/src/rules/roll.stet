@@ -39,6 +39,7 @@ pub fn roll_frames(scene: Scene, edge: Edge, skid: Int) -> List<Frame>? {
   var frames = List<Frame>()
   var last = Frame { tilt: Tilt { pivot: edge.corner }, boulders: scene.ground.boulders }
   for degrees in angles {
+    // Each frame takes its tilt from ride, which only gives one that is clear.
     invariant every frame in frames { is_lawful(frame, scene, edge) }
 
     wanted = Tilt {

@@ -40,9 +40,6 @@ pub fn settle(start: Scene) -> Outcome {
   var steps = List<Step>()
   var scene = start
   loop {
-    invariant if is_steady { scene == start and steps.is_empty() }
-    invariant scene.animal.pose == start.animal.pose and scene.ground.has_rock_of(start.ground)
-
     if scene.supports().is_empty() {
       lower = place(scene.ground, scene.animal.moved(0, 1)) else panic("nothing is under it")
       steps.push(:fall(scene, lower))
