@@ -103,3 +103,24 @@ test "random clicks and reloads don't break it" {
   set_time_limit(120s)
   open_muted().run_random_steps(60)
 }
+
+test "each foot is drawn on its own square" {
+  tab = open_muted()
+  play(tab, "x")
+  expect tab.count(css(`.foot[transform="translate(0.000 2.000)"]`)) == 1
+  expect tab.count(css(`.foot[transform="translate(4.000 1.000)"]`)) == 1
+}
+
+test "the rock is drawn as high as the map has it in each column" {
+  path = open_muted().attribute(css(".rock"), "d") else panic("there's no rock")
+
+  // The first outline is the land beyond the map, and each of the others is one square.
+  squares = path.split('M').list()[2..].map(outline => first_corner(outline))
+  tops = List.filled_by(19, x => squares.filter(it => it.0 == x).map(it => it.1).min() else -1)
+  expect tops == [3, 5, 5, 5, 5, 5, 5, 6, 9, 11, 11, 11, 10, 10, 11, 11, 11, 11, 5]
+}
+
+fn first_corner(outline: Str) -> (Int, Int) {
+  numbers = outline.cut('L').0.words().list().filter_map(word => word.to_float())
+  (numbers[0].round().to_int_clamped(-9, 99), numbers[1].round().to_int_clamped(-9, 99))
+}

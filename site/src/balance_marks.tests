@@ -52,3 +52,16 @@ test "the squares and their weights can be shown, and stay on after a reload" {
   expect tab.count(css(".squares rect")) == 19 and text_of(tab, ".heavy") == "9|2"
   expect tab.attribute(css(".heavy", text: "9"), "transform") == "translate(9.500 2.500)"
 }
+
+test "the close-up turns round when the nearer edge is the left one" {
+  tab = open_muted()
+  expect transform_of(tab, ".gauge svg > g:first-child") == "scale(1 1)"
+  tab.click("Gullies")
+  tab.click(css("li:nth-child(2) button"))
+
+  // The ledge starts at 14. Trunk 180, feet 31, neck 17.5, head 37, tail 24 and club 103.5
+  // make 393.
+  expect text_of(tab, "#margin") == "Balance: 0.04 squares inside the left edge"
+  expect transform_of(tab, ".gauge svg > g:first-child") == "scale(-1 1)"
+  expect transform_of(tab, ".close-up") == "translate(0.061 -0.620)"
+}
