@@ -41,9 +41,9 @@ These hold in any gully, for calls that return. Nothing proves that a call ends 
   stays as it is. One that's at rest is held up, and is counted as leaning exactly when it's
   overbalanced. The gauge's margin is negative in exactly those cases too.
 - **Its squares never overlap each other, rock or a boulder:** at rest, at both stages of a swing,
-  and at each square of a fall. In each frame of a roll or a lean, which are at most 3° apart, every
-  tilted square passes a separating-axis test against all the rock and boulders. That this test
-  means "shares no point" is only tested.
+  and at each square of a fall. In each frame that the rules make for a roll or a lean, every
+  tilted square passes a separating-axis test against all the rock and boulders. Where a tilt puts
+  each square, and that this test means "shares no point", are only tested.
 - **A wriggle changes the pose of just one part,** by one step, and leaves the rock alone. A knocked
   boulder never passes through rock or another boulder.
 - **No gully can be made unless its solution reaches the ferns** by the same `wriggle` that the page
@@ -52,13 +52,14 @@ These hold in any gully, for calls that return. Nothing proves that a call ends 
 
 ## What's only tested
 
-- Which squares and weights each pose has, when a wriggle is refused, whether a tip rolls or leans,
-  where a roll lands, which boulders it knocks, and what counts as home.
+- How a map is read, which squares and weights each pose has, and when a wriggle is refused.
+- Whether a tip rolls or leans, where a roll or a fall lands and which way up, which boulders are
+  knocked, and what counts as home.
 - That par is the fewest wriggles possible, by a search of each gully. Hints and dead ends come from
   that search, which isn't proved.
-- The animation between the rules' frames. A test films every wriggle from every position that can
-  be reached, and looks every 23 ms at nine points of each square. The outer ones are a twentieth of
-  a square in from its sides, and none may be in rock or a boulder.
+- The animation between the rules' frames, which are up to 3° apart. A test films every wriggle
+  from every position that can be reached, and looks every 23 ms at nine points of each square. The
+  outer ones are a twentieth of a square in from its sides, and none may be in rock or a boulder.
 - All that the page shows, and its controls. Page tests read back the animal, the rock, the balance
   point, the supports and the scores, and play every solution at the keyboard. No test hears the
   sound.
