@@ -8,6 +8,14 @@ pub fn open_muted() -> BrowserTab {
   tab
 }
 
+// The first gully is number 1.
+pub fn open_gully(number: Int) -> BrowserTab {
+  tab = open_muted()
+  tab.click("Gullies")
+  tab.click(css("li:nth-child({number}) button"))
+  tab
+}
+
 // Presses each key, and lets the animal come to rest after it.
 pub fn play(tab: BrowserTab, keys: Str) {
   for key in keys.words() {
