@@ -1,5 +1,6 @@
 // These try every wriggle from every position that a player can reach. They look at what would be
 // drawn, with geometry of their own.
+import ./drawing/figure { Figure }
 import ./drawing/film { Film, Shot }
 import ./drawing/point { Point }
 import ./rules/ferns { is_home }
@@ -33,22 +34,27 @@ test "every wriggle ends in a rest that looks right" {
   })
 }
 
-test "between the rules' frames, the animal isn't drawn in rock or a boulder, and doesn't jump" {
+test "between the rules' frames, nothing passes through anything else, and nothing jumps" {
   set_time_limit(300s)
   try_every_wriggle(all[each(0..12)], (before, outcome) => {
     film = Film(before, outcome)
-    var last = Shot(before).figure
+    var last = Shot(before)
     var time = 0.0
     while not film.is_over(time) {
       time += 23.0
       shot = film.shot(time)
       expect is_drawn_clear(shot)
-      expect distance(shot.figure.origin, last.origin) < 1.0
-      last = shot.figure
+      expect are_squares_apart(shot.figure) and are_parts_on_their_squares(shot.figure)
+      expect are_boulders_clear(shot)
+      expect distance(shot.figure.center, weighted_mean(shot.figure)) < rounding
+      expect distance(shot.figure.origin, last.figure.origin) < 1.0
+      expect shot.boulders.size == last.boulders.size
+      for i, boulder in shot.boulders { expect distance(boulder, last.boulders[i]) < 0.6 }
+      last = shot
     }
 
     end = Shot(outcome.rest)
-    expect distance(last.locate(last.club), end.figure.locate(end.figure.club)) < 0.001
+    expect distance(club_of(last.figure), club_of(end.figure)) < 0.001
     expect film.shot(time).boulders == end.boulders
   })
 }
@@ -74,14 +80,55 @@ fn is_drawn_clear(shot: Shot) -> Bool {
     for x in rim {
       for y in rim {
         point = shot.figure.locate(middle + Point(x, y))
-        cell = Cell(point.x.floor().to_int_clamped(-9, 99), point.y.floor().to_int_clamped(-9, 99))
-        if shot.scene.ground.is_rock(cell) { return false }
+        if shot.scene.ground.is_rock(cell_under(point)) { return false }
         if shot.boulders.any(boulder => distance(boulder, point) < 0.48) { return false }
       }
     }
   }
 
   true
+}
+
+const rounding = 1e-9
+
+// The squares all turn together, so on the animal's own grid they're level, and this is exact.
+fn are_squares_apart(figure: Figure) -> Bool {
+  for later, (middle, _) in figure.squares {
+    for (other, _) in figure.squares[..later] {
+      gap = middle - other
+      if max(gap.x.abs(), gap.y.abs()) < 1.0 - rounding { return false }
+    }
+  }
+
+  true
+}
+
+fn are_parts_on_their_squares(figure: Figure) -> Bool {
+  figure.squares[14..].map(square => square.0)
+    == [figure.mid_tail, figure.club, figure.head, figure.hind_foot, figure.front_foot]
+}
+
+fn are_boulders_clear(shot: Shot) -> Bool {
+  for later, middle in shot.boulders {
+    if shot.boulders[..later].any(other => distance(middle, other) < 0.96) { return false }
+    if rim.any(x => rim.any(y => shot.scene.ground.is_rock(cell_under(middle + Point(x, y))))) {
+      return false
+    }
+  }
+
+  true
+}
+
+fn weighted_mean(figure: Figure) -> Point {
+  var moment = Point {}
+  for (middle, weight) in figure.squares { moment += middle * F64(weight) }
+  moment / 28.0
+}
+
+fn club_of(figure: Figure) -> Point { figure.locate(figure.club) }
+
+fn cell_under(point: Point) -> Cell {
+  Cell(point.x.floor().to_int_clamped(-9, 99), point.y.floor().to_int_clamped(-9, 99))
 }
 
 fn distance(a: Point, b: Point) -> F64 { (a.x - b.x).hypot(a.y - b.y) }
