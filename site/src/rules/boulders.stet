@@ -9,9 +9,28 @@ pub data Run { boulder: Int, path: List<Cell> }
 // A boulder drops whenever it can, and otherwise rolls on, until something is in its way. It isn't
 // loose if it has nowhere to go, or if another lies on top of it.
 pub fn knock(ground: Ground, boulder: Int, side: Side) -> Run? {
+  require 0 <= boulder < ground.boulders.size
   claim if result is some(run) {
     run.path.size >= 2 and every i in 1..run.path.size { not ground.is_solid(run.path[i]) }
   }
+
+  // It sets out from where it lay, skips no square, and goes on until it's held up and blocked.
+  spec start = ground.boulders[boulder]
+  claim if result is some(run) {
+    run.boulder == boulder
+      and run.path[0] == start
+      and is_unbroken(run.path, side)
+      and is_stopped(ground, run.end(), side)
+  }
+
+  // It never rolls across thin air.
+  claim if result is some(run) {
+    every i in 1..run.path.size {
+      run.path[i].x == run.path[i - 1].x or ground.is_solid(run.path[i - 1].below())
+    }
+  }
+
+  claim (result is none) == (ground.boulders.has(start.above()) or is_stopped(ground, start, side))
 
   var at = ground.boulders[boulder]
   if ground.boulders.has(at.above()) { return none }
@@ -29,3 +48,15 @@ fn next_cell(ground: Ground, at: Cell, side: Side) -> Cell? {
 }
 
 pub fn Run.end(self) -> Cell { @path[@path.size - 1] }
+
+// Each square of the path is the one just below the last, or the next one toward this side.
+pub spec fn is_unbroken(path: [Cell], side: Side) -> Bool {
+  every i in 1..path.size {
+    (across, down) = (path[i].x - path[i - 1].x, path[i].y - path[i - 1].y)
+    (across == 0 and down == 1) or (across == side.sign and down == 0)
+  }
+}
+
+spec fn is_stopped(ground: Ground, cell: Cell, side: Side) -> Bool {
+  ground.is_solid(cell.below()) and ground.is_solid(cell.moved(side.sign, 0))
+}
