@@ -60,3 +60,36 @@ pub spec fn is_unbroken(path: [Cell], side: Side) -> Bool {
 spec fn is_stopped(ground: Ground, cell: Cell, side: Side) -> Bool {
   ground.is_solid(cell.below()) and ground.is_solid(cell.moved(side.sign, 0))
 }
+
+// The runs, made one after another, take the boulders from `before` to `after`. None is lost or
+// added, and one that has no run stays where it is.
+pub spec fn are_moved_by(
+  runs: [Run],
+  before: [Cell],
+  after: [Cell],
+  land: Ground,
+  side: Side,
+) -> Bool {
+  after.size == before.size
+    and (every i in 0..before.size {
+      after[i] == before[i] or any run in runs { run.boulder == i }
+    })
+    and (every i in 1..runs.size { runs[i - 1].boulder < runs[i].boulder })
+    and every run in runs { is_clear_run(run, before, after, land, side) }
+}
+
+// It meets no rock, and no boulder. Those that come earlier in the list have moved by then.
+spec fn is_clear_run(run: Run, before: [Cell], after: [Cell], land: Ground, side: Side) -> Bool {
+  (boulder, path) = (run.boulder, run.path)
+  0 <= boulder < before.size
+    and after.size == before.size
+    and path.size >= 2
+    and path[0] == before[boulder]
+    and path[path.size - 1] == after[boulder]
+    and is_unbroken(path, side)
+    and every i in 1..path.size {
+      not land.is_rock(path[i]) and every other in 0..before.size {
+        path[i] != if other < boulder { after[other] } else { before[other] }
+      }
+    }
+}

@@ -4,6 +4,7 @@ import ./grid { Cell }
 
 // The rock never changes, so every copy of a Ground shares it.
 pub data Ground { width: Int, height: Int, rock: Frozen<List<Bool>>, boulders: List<Cell> }
+  where rock.size == width * height
 
 // Reads a map, in which # is rock and o is a boulder.
 pub fn Ground.new(map: Str) -> Ground {
@@ -27,6 +28,8 @@ pub fn cells_marked(map: Str, mark: u8) -> List<Cell> {
 
 // Beyond the map, there's rock at the sides and underneath, and open sky above.
 pub fn Ground.is_rock(self, cell: Cell) -> Bool {
+  claim never panics
+
   if cell.x < 0 or cell.x >= @width or cell.y >= @height { return true }
   cell.y >= 0 and @rock[cell.y * @width + cell.x]
 }
@@ -44,4 +47,9 @@ pub fn Ground.with_boulders(self, take boulders: List<Cell>) -> Ground {
 // Only the boulders may differ.
 pub spec fn Ground.has_rock_of(self, other: Ground) -> Bool {
   @width == other.width and @height == other.height and @rock == other.rock
+}
+
+pub proof fn rock_ignores_boulders(one: Ground, other: Ground) {
+  require one.has_rock_of(other)
+  claim every cell: Cell { one.is_rock(cell) == other.is_rock(cell) }
 }

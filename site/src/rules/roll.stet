@@ -2,9 +2,9 @@
 // out of its way and rides up over anything else, but it can't roll uphill.
 import ./animal { Animal, Placement }
 import ./balance { Edge }
-import ./boulders { Run, knock }
+import ./boulders { Run, are_moved_by, knock }
 import ./grid { Cell }
-import ./ground { Ground }
+import ./ground { Ground, rock_ignores_boulders }
 import ./scene { Scene, place }
 import ./tilt { Tilt, half, is_clear, whole }
 
@@ -30,17 +30,45 @@ pub spec fn is_lawful(frame: Frame, scene: Scene, edge: Edge) -> Bool {
     and is_clear(frame.tilt, scene.animal, Ground { ..scene.ground, boulders: frame.boulders })
 }
 
+// Each frame has the boulders of the one before, and the first has the scene's. They differ only by
+// that frame's runs.
+pub spec fn keeps_boulders(frames: [Frame], scene: Scene, edge: Edge) -> Bool {
+  every i, frame in frames {
+    if i == 0 {
+      follows(frame, scene.ground.boulders, 0, scene, edge)
+    } else {
+      follows(frame, frames[i - 1].boulders, frames[i - 1].tilt.lift, scene, edge)
+    }
+  }
+}
+
+// A boulder runs only if the animal strikes it, as it turns into this frame at its earlier lift.
+spec fn follows(frame: Frame, boulders: [Cell], lift: Int, scene: Scene, edge: Edge) -> Bool {
+  are_moved_by(frame.runs, boulders, frame.boulders, scene.ground, edge.side)
+    and every run in frame.runs {
+      Tilt { ..frame.tilt, lift }.strikes(scene.animal, run.path[0])
+    }
+}
+
 // The frames of a roll in which it also skids forward by `skid` squares, or none if that's blocked.
 pub fn roll_frames(scene: Scene, edge: Edge, skid: Int) -> List<Frame>? {
   claim if result is some(all) {
     every frame in all { is_lawful(frame, scene, edge) }
   }
 
+  claim if result is some(all) { keeps_boulders(all, scene, edge) }
+
   var frames = List<Frame>()
   var last = Frame { tilt: Tilt { pivot: edge.corner }, boulders: scene.ground.boulders }
   for degrees in angles {
     // Each frame takes its tilt from ride, which only gives one that is clear.
     invariant every frame in frames { is_lawful(frame, scene, edge) }
+    invariant keeps_boulders(frames, scene, edge)
+    invariant if frames.is_empty() {
+      last.boulders == scene.ground.boulders and last.tilt.lift == 0
+    } else {
+      last == frames[frames.size - 1]
+    }
 
     wanted = Tilt {
       pivot: edge.corner,
@@ -61,13 +89,26 @@ pub fn roll_frames(scene: Scene, edge: Edge, skid: Int) -> List<Frame>? {
 // Knocks each boulder beyond the edge that the animal would strike, unless it would roll into the
 // animal.
 fn knock_boulders(scene: Scene, edge: Edge, last: Frame, wanted: Tilt) -> (List<Cell>, List<Run>) {
+  claim are_moved_by(result.1, last.boulders, result.0, scene.ground, edge.side)
+  claim every run in result.1 { wanted.strikes(scene.animal, run.path[0]) }
+
   var ground = scene.ground.with_boulders(last.boulders)
   var runs = List<Run>()
   for index, boulder in last.boulders {
+    invariant ground.has_rock_of(scene.ground)
+    invariant every run in runs { run.boulder < index }
+    invariant ground.boulders.size == last.boulders.size
+    invariant every later in index..last.boulders.size {
+      ground.boulders[later] == last.boulders[later]
+    }
+
+    invariant are_moved_by(runs, last.boulders, ground.boulders, scene.ground, edge.side)
+
     is_ahead = (boulder.x >= edge.corner.x) == (edge.side == :right)
     if not (is_ahead and wanted.strikes(scene.animal, boulder)) { continue }
     run = knock(ground, index, edge.side) else continue
     if run.path.any(cell => last.tilt.strikes(scene.animal, cell)) { continue }
+    proof rock_ignores_boulders(ground, scene.ground)
     ground.boulders[index] = run.end()
     runs.push(run)
   }

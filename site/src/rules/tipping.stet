@@ -1,6 +1,6 @@
 // Decides whether the animal stays put, rolls over or leans.
 import ./balance { Edge, center_of_weight, is_overbalanced, passed_edge }
-import ./roll { Frame, is_lawful, landing, roll_frames }
+import ./roll { Frame, is_lawful, keeps_boulders, landing, roll_frames }
 import ./scene { Scene }
 import ./tilt { Tilt }
 
@@ -17,6 +17,7 @@ pub type Tip {
   // It tips only when its center of weight lies beyond its outermost support.
   claim is_overbalanced(@scene, @edge.side)
   claim every frame in @frames { is_lawful(frame, @scene, @edge) }
+  claim keeps_boulders(@frames, @scene, @edge)
 
 pub type Verdict = holds | rolls(tip: Tip, landed: Scene) | leans(tip: Tip)
 
@@ -26,6 +27,8 @@ pub fn weigh(scene: Scene) -> Verdict {
   claim if result is :rolls(_, after) {
     after.animal.pose == scene.animal.pose and after.ground.has_rock_of(scene.ground)
   }
+
+  claim if result is :leans(tip) { moves_no_boulder(tip.frames, scene) }
 
   edge = passed_edge(scene) else return :holds
   for skid in skids {
@@ -44,6 +47,7 @@ pub fn weigh(scene: Scene) -> Verdict {
 // It can't get all the way over, so it tips until something catches it.
 fn lean_frames(scene: Scene, edge: Edge) -> List<Frame> {
   claim every frame in result { is_lawful(frame, scene, edge) }
+  claim moves_no_boulder(result, scene)
 
   var frames = List<Frame>()
   for degrees in 1..90 {
@@ -53,6 +57,12 @@ fn lean_frames(scene: Scene, edge: Edge) -> List<Frame> {
   }
 
   frames
+}
+
+pub spec fn moves_no_boulder(frames: [Frame], scene: Scene) -> Bool {
+  every frame in frames {
+    frame.boulders == scene.ground.boulders and frame.runs.is_empty()
+  }
 }
 
 // Its tilt after this many frames.
