@@ -38,7 +38,10 @@ pub fn leeway(scene: Scene, side: Side) -> Int? {
 
 // The edge that the center of weight has passed, if any. One that's right on an edge hasn't.
 pub fn passed_edge(scene: Scene) -> Edge? {
-  claim if result is some(edge) { is_overbalanced(scene, edge.side) }
+  claim if result is some(edge) {
+    is_overbalanced(scene, edge.side) and is_outermost(scene, edge)
+  }
+
   claim if result is none {
     every side: Side { not is_overbalanced(scene, side) }
   }
@@ -59,13 +62,17 @@ pub spec fn is_overbalanced(scene: Scene, side: Side) -> Bool {
   }
 }
 
-// Some square that's held up reaches the edge, and none reaches past it.
-spec fn is_outermost(scene: Scene, edge: Edge) -> Bool {
+// The edge is a bottom corner of some square that's held up, and none reaches past it.
+pub spec fn is_outermost(scene: Scene, edge: Edge) -> Bool {
   squares = scene.animal.squares
-  (any square in squares { is_held_up(scene, square) and overhang(square, edge) == 0 })
+  (any square in squares { is_held_up(scene, square) and ends_at(square, edge) })
     and every square in squares {
       if is_held_up(scene, square) { overhang(square, edge) <= 0 }
     }
+}
+
+spec fn ends_at(square: Square, edge: Edge) -> Bool {
+  overhang(square, edge) == 0 and square.cell.y + 1 == edge.corner.y
 }
 
 spec fn overhang(square: Square, edge: Edge) -> Int {

@@ -30,6 +30,14 @@ pub spec fn is_lawful(frame: Frame, scene: Scene, edge: Edge) -> Bool {
     and is_clear(frame.tilt, scene.animal, Ground { ..scene.ground, boulders: frame.boulders })
 }
 
+// It turns by at most three degrees from one frame to the next, so that it can't leap through rock.
+pub spec fn is_gradual(frames: [Frame], edge: Edge) -> Bool {
+  every i, frame in frames {
+    earlier = if i == 0 { 0 } else { frames[i - 1].tilt.degrees }
+    0 < (frame.tilt.degrees - earlier) * edge.side.sign <= 3
+  }
+}
+
 // Each frame has the boulders of the one before, and the first has the scene's. They differ only by
 // that frame's runs.
 pub spec fn keeps_boulders(frames: [Frame], scene: Scene, edge: Edge) -> Bool {
@@ -57,12 +65,17 @@ pub fn roll_frames(scene: Scene, edge: Edge, skid: Int) -> List<Frame>? {
   }
 
   claim if result is some(all) { keeps_boulders(all, scene, edge) }
+  claim if result is some(all) {
+    is_gradual(all, edge) and all.last()?.tilt.degrees == 90 * edge.side.sign
+  }
 
   var frames = List<Frame>()
   var last = Frame { tilt: Tilt { pivot: edge.corner }, boulders: scene.ground.boulders }
-  for degrees in angles {
+  for count, degrees in angles {
     // Each frame takes its tilt from ride, which only gives one that is clear.
     invariant every frame in frames { is_lawful(frame, scene, edge) }
+    invariant frames.size == count
+    invariant every i, frame in frames { frame.tilt.degrees == angles[i] * edge.side.sign }
     invariant keeps_boulders(frames, scene, edge)
     invariant if frames.is_empty() {
       last.boulders == scene.ground.boulders and last.tilt.lift == 0
@@ -149,6 +162,8 @@ fn depth(animal: Animal, tilt: Tilt) -> Int {
 
 // Where the last frame of a roll leaves the animal, back on the grid.
 pub fn landing(scene: Scene, edge: Edge, frame: Frame) -> Scene? {
+  claim if result is some(after) { is_landing(after, scene, edge, frame) }
+
   before = scene.animal.placement
   origin = frame.tilt.carry(before.origin)
   placement = Placement {
@@ -158,4 +173,18 @@ pub fn landing(scene: Scene, edge: Edge, frame: Frame) -> Scene? {
   }
 
   place(scene.ground.with_boulders(frame.boulders), Animal(placement, scene.animal.pose))
+}
+
+// The animal has turned a quarter toward the edge's side, and its origin is in the cell that the
+// frame carried it to. The boulders are the frame's.
+pub spec fn is_landing(after: Scene, scene: Scene, edge: Edge, frame: Frame) -> Bool {
+  (from, to) = (scene.animal.placement, after.animal.placement)
+  carried = frame.tilt.carry(from.origin)
+  after.ground.boulders == frame.boulders
+    and after.ground.has_rock_of(scene.ground)
+    and after.animal.pose == scene.animal.pose
+    and to.facing == from.facing
+    and to.turns == (from.turns + if edge.side == :right { 1 } else { 3 }) % 4
+    and 0 <= carried.x - whole * to.origin.x < whole
+    and 0 <= carried.y - whole * to.origin.y < whole
 }

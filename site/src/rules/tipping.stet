@@ -1,6 +1,6 @@
 // Decides whether the animal stays put, rolls over or leans.
-import ./balance { Edge, center_of_weight, is_overbalanced, passed_edge }
-import ./roll { Frame, is_lawful, keeps_boulders, landing, roll_frames }
+import ./balance { Edge, center_of_weight, is_outermost, is_overbalanced, passed_edge }
+import ./roll { Frame, is_gradual, is_landing, is_lawful, keeps_boulders, landing, roll_frames }
 import ./scene { Scene }
 import ./tilt { Tilt }
 
@@ -16,8 +16,11 @@ pub type Tip {
 }
   // It tips only when its center of weight lies beyond its outermost support.
   claim is_overbalanced(@scene, @edge.side)
+  // It pivots on that support's top outer corner.
+  claim is_outermost(@scene, @edge)
   claim every frame in @frames { is_lawful(frame, @scene, @edge) }
   claim keeps_boulders(@frames, @scene, @edge)
+  claim is_gradual(@frames, @edge)
 
 pub type Verdict = holds | rolls(tip: Tip, landed: Scene) | leans(tip: Tip)
 
@@ -28,6 +31,7 @@ pub fn weigh(scene: Scene) -> Verdict {
     after.animal.pose == scene.animal.pose and after.ground.has_rock_of(scene.ground)
   }
 
+  claim if result is :rolls(tip, after) { tip.lands_in(after) }
   claim if result is :leans(tip) { moves_no_boulder(tip.frames, scene) }
 
   edge = passed_edge(scene) else return :holds
@@ -48,6 +52,7 @@ pub fn weigh(scene: Scene) -> Verdict {
 fn lean_frames(scene: Scene, edge: Edge) -> List<Frame> {
   claim every frame in result { is_lawful(frame, scene, edge) }
   claim moves_no_boulder(result, scene)
+  claim every i, frame in result { frame.tilt.degrees == (i + 1) * edge.side.sign }
 
   var frames = List<Frame>()
   for degrees in 1..90 {
@@ -57,6 +62,14 @@ fn lean_frames(scene: Scene, edge: Edge) -> List<Frame> {
   }
 
   frames
+}
+
+// It makes a whole quarter turn, lands as its last frame has it, and ends with its weight lower.
+pub spec fn Tip.lands_in(self, after: Scene) -> Bool {
+  last = @frames.last() else return false
+  last.tilt.degrees == 90 * @edge.side.sign
+    and is_landing(after, @scene, @edge, last)
+    and center_of_weight(after.animal).y > center_of_weight(@scene.animal).y
 }
 
 pub spec fn moves_no_boulder(frames: [Frame], scene: Scene) -> Bool {
