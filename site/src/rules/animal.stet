@@ -1,6 +1,6 @@
 // The animal, as weighted squares on the gully's grid.
 import ./grid { Cell, Side }
-import ./pose { Part, Pose }
+import ./pose { Move, Part, Pose }
 
 pub const club_weight = 9
 pub const head_weight = 2
@@ -15,12 +15,26 @@ pub type QuarterTurns = Int where 0 <= it <= 3
 pub data Placement { origin: Cell, turns: QuarterTurns, facing: Side }
 
 pub fn Placement.locate(self, own: Cell) -> Cell {
+  claim @puts(own, result)
+
   across = @facing.outward(own.x)
   match @turns {
     0 => @origin.moved(across, own.y)
     1 => @origin.moved(-own.y, across)
     2 => @origin.moved(-across, -own.y)
     else => @origin.moved(own.y, -across)
+  }
+}
+
+// The animal's own grid is mirrored if it faces left, and then turned clockwise about its origin.
+spec fn Placement.puts(self, own: Cell, cell: Cell) -> Bool {
+  (across, down) = (cell.x - @origin.x, cell.y - @origin.y)
+  ahead = if @facing == :right { own.x } else { -own.x }
+  match @turns {
+    0 => across == ahead and down == own.y
+    1 => down == ahead and across == -own.y
+    2 => across == -ahead and down == -own.y
+    else => down == -ahead and across == own.y
   }
 }
 
@@ -39,6 +53,14 @@ pub type Animal {
   claim are_apart(@squares)
   claim @squares.size == 19 and not @pose.is_tangled()
   claim every square in @squares { square.weight > 0 }
+  // The squares that the rules weigh are those of the pose and placement that the page draws.
+  claim every i, square in @squares { @placement.puts(own_square(@pose, i).cell, square.cell) }
+  // The club weighs 9, the head 2 and each of the others 1.
+  claim @placement.puts(@pose.tip(:tail), @squares[15].cell)
+  claim @placement.puts(@pose.tip(:neck), @squares[16].cell)
+  claim every i, square in @squares {
+    square.weight == if i == 15 { 9 } else if i == 16 { 2 } else { 1 }
+  }
 
 pub fn Animal.new(placement: Placement, pose: Pose) -> Animal {
   require not pose.is_tangled()
@@ -73,4 +95,44 @@ pub fn Animal.tip(self, part: Part) -> Cell { @placement.locate(@pose.tip(part))
 
 pub fn Animal.moved(self, across: Int, down: Int) -> Animal {
   Animal(Placement { ..@placement, origin: @placement.origin.moved(across, down) }, @pose)
+}
+
+// Of any two squares, one is wholly above the other, or wholly to its left, both before and after.
+// So they don't meet at any moment as they glide straight from the one place to the other.
+pub spec fn never_cross(before: [Square], after: [Square]) -> Bool {
+  before.size == after.size and every i in 0..before.size {
+    every j in 0..i {
+      keep_order(before[i].cell, before[j].cell, after[i].cell, after[j].cell)
+    }
+  }
+}
+
+spec fn keep_order(a: Cell, b: Cell, next_a: Cell, next_b: Cell) -> Bool {
+  (a.x < b.x and next_a.x < next_b.x)
+    or (a.x > b.x and next_a.x > next_b.x)
+    or (a.y < b.y and next_a.y < next_b.y)
+    or (a.y > b.y and next_a.y > next_b.y)
+}
+
+pub proof fn a_stage_crosses_nothing(before: Animal, after: Animal, move: Move) {
+  require before.pose.swung(move) == after.pose
+  require after.placement.turns == before.placement.turns
+  require after.placement.facing == before.placement.facing
+  claim never_cross(before.squares, after.squares)
+
+  (from, to) = (before.squares, after.squares)
+  prove every i in 0..19 {
+    every j in 0..i {
+      keep_order(from[i].cell, from[j].cell, to[i].cell, to[j].cell)
+    }
+  } by {
+    // It's so on the animal's own grid, and placing that grid only turns and shifts it.
+    spec (a, b) = (own_square(before.pose, i).cell, own_square(before.pose, j).cell)
+    spec (next_a, next_b) = (own_square(after.pose, i).cell, own_square(after.pose, j).cell)
+    prove keep_order(a, b, next_a, next_b)
+    prove before.placement.puts(a, from[i].cell) and before.placement.puts(b, from[j].cell)
+    prove after.placement.puts(next_a, to[i].cell) and after.placement.puts(next_b, to[j].cell)
+    cases before.placement.turns
+    cases before.placement.facing
+  }
 }

@@ -27,6 +27,7 @@ pub data Move { part: Part, way: Way }
 pub const all_moves = Part.all.flat_map(part => Way.all.map(way => Move { part, way }))
 
 pub data Pose { tail: Int = 4, neck: Int = 2, hind_leg: Int = 2, front_leg: Int = 2 }
+  where 0 <= tail <= 8 and 0 <= neck <= 4 and 0 <= hind_leg <= 2 and 0 <= front_leg <= 2
 
 pub fn Pose.stage(self, part: Part) -> Int {
   match part {
