@@ -20,7 +20,7 @@ pub action play(before: Rest, outcome: Outcome) {
   restart if running
 
   film = Film(before, outcome)
-  @has_roll = outcome.steps.any(step => step is :roll(_))
+  @has_roll = outcome.steps.any(step => step is :roll(_, _))
   @dust = []
   var time = 0.0
   var last_frame = await Window.next_frame()

@@ -46,7 +46,7 @@ pub fn Film.new(before: Rest, outcome: Outcome) -> Film {
     match step {
       :swing(swing) => film.add_swing(swing)
       :fall(from, to) => film.add_fall(from, to)
-      :roll(tip) => film.add_roll(tip)
+      :roll(tip, _) => film.add_roll(tip)
     }
   }
 

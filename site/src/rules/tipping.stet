@@ -1,5 +1,6 @@
 // Decides whether the animal stays put, rolls over or leans.
 import ./balance { Edge, center_of_weight, is_outermost, is_overbalanced, passed_edge }
+import ./grid { Cell }
 import ./roll { Frame, is_gradual, is_landing, is_lawful, keeps_boulders, landing, roll_frames }
 import ./scene { Scene }
 import ./tilt { Tilt }
@@ -32,6 +33,7 @@ pub fn weigh(scene: Scene) -> Verdict {
   }
 
   claim if result is :rolls(tip, after) { tip.lands_in(after) }
+  claim if result is :rolls(tip, after) { tip.accounts_for(after.ground.boulders) }
   claim if result is :leans(tip) { moves_no_boulder(tip.frames, scene) }
 
   edge = passed_edge(scene) else return :holds
@@ -41,7 +43,9 @@ pub fn weigh(scene: Scene) -> Verdict {
 
     // Each roll has to leave the weight lower, so a tumble can't go on for ever.
     if center_of_weight(landed.animal).y > center_of_weight(scene.animal).y {
-      return :rolls(Tip { scene, edge, frames }, landed)
+      tip = Tip { scene, edge, frames }
+      proof frame_is_accounted_for(tip, tip.frames.size - 1)
+      return :rolls(tip, landed)
     }
   }
 
@@ -70,6 +74,26 @@ pub spec fn Tip.lands_in(self, after: Scene) -> Bool {
   last.tilt.degrees == 90 * @edge.side.sign
     and is_landing(after, @scene, @edge, last)
     and center_of_weight(after.animal).y > center_of_weight(@scene.animal).y
+}
+
+pub spec fn Tip.knocks(self, boulder: Int) -> Bool {
+  any frame in @frames {
+    any run in frame.runs { run.boulder == boulder }
+  }
+}
+
+// Each boulder is where it was when the tip began, unless the tip knocked it.
+spec fn Tip.accounts_for(self, boulders: [Cell]) -> Bool {
+  before = @scene.ground.boulders
+  boulders.size == before.size
+    and every i in 0..before.size { boulders[i] == before[i] or @knocks(i) }
+}
+
+proof fn frame_is_accounted_for(tip: Tip, index: Int) {
+  require 0 <= index < tip.frames.size
+  claim tip.accounts_for(tip.frames[index].boulders)
+
+  if index > 0 { frame_is_accounted_for(tip, index - 1) }
 }
 
 pub spec fn moves_no_boulder(frames: [Frame], scene: Scene) -> Bool {

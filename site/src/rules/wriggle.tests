@@ -22,7 +22,7 @@ test "the first swing of the tail brings it to the brink, and the second sends i
 
   // It turns once, drops two squares, and is left balanced on its club.
   second = wriggle(first.rest.scene, to_back(:tail))
-  expect second.steps is [:swing(_), :roll(_), :fall(_, _), :fall(_, _)]
+  expect second.steps is [:swing(_), :roll(_, _), :fall(_, _), :fall(_, _)]
   expect second.rest.scene.animal.placement
     == Placement { origin: Cell(6, 6), turns: 3, facing: :right }
   expect second.rest.lean is none
