@@ -2,7 +2,7 @@
 import ./grid { Cell }
 import ./pose { Move, Part }
 import ./scene { Scene }
-import ./wriggle { wriggle }
+import ./wriggle { scene_after, wriggle }
 
 // A foot has to be within this many squares of the ferns, and level with them.
 pub const reach = 2
@@ -22,16 +22,55 @@ pub fn is_beside(cell: Cell, ferns: Cell) -> Bool {
 }
 
 pub fn is_home(scene: Scene, ferns: Cell) -> Bool {
+  claim result == stands_by(scene, ferns)
+
   is_standing(scene) and legs.any(leg => is_beside(scene.animal.tip(leg), ferns))
 }
 
 // Plays the moves just as the page would. None may be refused, and they have to end at the ferns.
 pub fn solves(start: Scene, ferns: Cell, moves: [Move]) -> Bool {
+  claim result == leads_home(moves, start, ferns)
+
   var scene = start
-  for move in moves {
+  for played, move in moves {
+    invariant replayed(start, moves[..played]) == scene
+
+    proof a_refusal_is_final(start, moves, played + 1)
     outcome = wriggle(scene, move) catch _ { return false }
     scene = outcome.rest.scene
   }
 
   is_home(scene, ferns)
+}
+
+// Every move is allowed in its turn, and the last leaves it standing by the ferns.
+pub spec fn leads_home(moves: [Move], start: Scene, ferns: Cell) -> Bool {
+  replayed(start, moves) is some(end) and stands_by(end, ferns)
+}
+
+// Where the moves leave it, or none if one of them is refused.
+pub spec fn replayed(start: Scene, moves: [Move]) -> Scene? {
+  last = moves.last() else return start
+  scene_after(try replayed(start, moves[..moves.size - 1]), last)
+}
+
+// It's upright on two straight legs, with something under each foot, and one foot is level with the
+// ferns and within two squares.
+pub spec fn stands_by(scene: Scene, ferns: Cell) -> Bool {
+  animal = scene.animal
+  (hind, front) = (animal.squares[17].cell, animal.squares[18].cell)
+  animal.placement.turns == 0
+    and animal.pose.hind_leg == 2
+    and animal.pose.front_leg == 2
+    and scene.ground.is_solid(hind.below())
+    and scene.ground.is_solid(front.below())
+    and hind.y == ferns.y
+    and (-2 <= hind.x - ferns.x <= 2 or -2 <= front.x - ferns.x <= 2)
+}
+
+proof fn a_refusal_is_final(start: Scene, moves: [Move], count: Int) {
+  require 0 <= count <= moves.size
+  claim if replayed(start, moves[..count]) is none { replayed(start, moves) is none }
+
+  if count < moves.size { a_refusal_is_final(start, moves[..moves.size - 1], count) }
 }

@@ -1,5 +1,5 @@
 import ./animal { Animal, Placement }
-import ./ferns { solves }
+import ./ferns { leads_home, solves }
 import ./grid { Cell, Side }
 import ./ground { Ground, cells_marked }
 import ./pose { Move, Part, Pose }
@@ -20,6 +20,9 @@ pub type Gully {
 }
   // Each gully comes with a solution that has been replayed under the same rules.
   claim solves(@start.scene, @ferns, @solution)
+  claim leads_home(@solution, @start.scene, @ferns)
+  // It starts on its back, and level.
+  claim @start.scene.animal.placement.turns == 2 and @start.lean is none
 
 pub type Flaw = no_room | restless | unsolved
 

@@ -44,10 +44,18 @@ pub fn wriggle(scene: Scene, move: Move) -> Outcome fails Refusal {
   // It keeps every boulder, and only one that's knocked moves.
   claim if succeeds { only_knocked_move(result.steps, scene, result.rest.scene) }
 
+  claim scene_after(scene, move) == if succeeds { some(result.rest.scene) } else { none }
+
   swung = swing(scene, move)
   var outcome = settle(swung.to)
   outcome.steps.insert(0, :swing(swung))
   outcome
+}
+
+// Where a wriggle leaves it, or none if that's refused. Claims about a series of wriggles use this.
+pub fn scene_after(scene: Scene, move: Move) -> Scene? {
+  swung = swing(scene, move) catch _ { return none }
+  settle(swung.to).rest.scene
 }
 
 pub fn settle(start: Scene) -> Outcome {
