@@ -1,5 +1,5 @@
 import test_tabs { css, open_tab, wait }
-import ./reading { open_muted, play, text_of }
+import ./reading { open_gully, open_muted, play, text_of }
 
 with test_tabs
 
@@ -39,4 +39,21 @@ test "a dead end is announced, until it's undone" {
   expect tab.count(css(".hinted")) == 0 and text_of(tab, ".primary") == "Undo"
   play(tab, "u")
   expect not text_of(tab, ".commentary").starts_with("It's stuck!")
+}
+
+test "a way home that's longer than any par isn't taken for a dead end" {
+  tab = open_gully(12)
+  play(tab, "q q q h")
+  expect text_of(tab, ".commentary").ends_with("The ferns are 16 wriggles away.")
+}
+
+test "what was found for one position is never shown for the next, even for a moment" {
+  tab = open_gully(4)
+  play(tab, "w z w q q q q z x")
+  expect text_of(tab, ".commentary").starts_with("It's stuck!")
+  always(
+    () => text_of(tab, ".commentary").starts_with("It's stuck!")
+      == (text_of(tab, "#wriggles") != "0"),
+    () => play(tab, "r"),
+  )
 }
