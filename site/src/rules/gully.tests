@@ -1,4 +1,4 @@
-import ./search { Search }
+import ./search { Finding, Search }
 import ./staging { stage }
 
 const step_down = Plan {
@@ -33,4 +33,11 @@ test "a search finds the shortest way" {
 test "a search finds that there's no getting up from level ground" {
   flat = stage("..........\n..........\n.....@....\n..........")
   expect Search(flat, Cell(9, 3)).finish() == :dead_end
+}
+
+test "a search that has found a way keeps giving it, and never goes on to a dead end" {
+  gully = Gully(step_down)
+  var search = Search(gully.start.scene, gully.ferns)
+  while search.advance() is none {}
+  for _ in 0..500 { expect search.advance() == Finding.route(gully.solution) }
 }
