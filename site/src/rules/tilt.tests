@@ -41,3 +41,21 @@ test "overlapping means sharing points" (degrees: Degrees, slide: Offset, lift: 
     }
   }
 }
+
+type Reach = Int where -9 <= it <= 9
+
+test "a tilt puts a square where a true turn would, to a hundredth of its side" (
+  x: Reach,
+  y: Reach,
+  slide: Offset,
+  lift: Offset,
+) {
+  for degrees in -90..=90 {
+    square = Tilt { pivot: Cell(20, 10), degrees, slide, lift }.carry(Cell(20 + x, 10 + y))
+    (across, down) = (F64(x) + 0.5, F64(y) + 0.5)
+    radius = across.hypot(down)
+    bearing = down.atan2(across) + F64(degrees) * pi / 180.0
+    expect (F64(square.x - slide) / 2000.0 - 20.0 - radius * bearing.cos()).abs() < 0.01
+    expect (F64(square.y + lift) / 2000.0 - 10.0 - radius * bearing.sin()).abs() < 0.01
+  }
+}
