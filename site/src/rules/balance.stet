@@ -22,6 +22,13 @@ pub data Edge { corner: Cell, side: Side }
 pub fn outermost_edge(scene: Scene, side: Side) -> Edge? {
   claim (result is none) == every square in scene.animal.squares { not is_held_up(scene, square) }
   claim if result is some(edge) { edge.side == side and is_outermost(scene, edge) }
+  claim if result is some(edge) {
+    every square in scene.animal.squares {
+      if is_held_up(scene, square) and overhang(square, edge) == 0 {
+        edge.corner.y <= square.cell.y + 1
+      }
+    }
+  }
 
   support = try scene.supports().max_by(cell => (side.outward(cell.x), -cell.y))
   Edge { corner: if side == :right { support.moved(1, 0) } else { support }, side }

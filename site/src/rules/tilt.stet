@@ -47,7 +47,7 @@ fn TiltedSquare.overlaps(self, cell: Cell) -> Bool {
 }
 
 fn TiltedSquare.is_clear_of(self, ground: Ground) -> Bool {
-  claim if result { overlaps_nothing(self, ground) }
+  claim result == overlaps_nothing(self, ground)
 
   spread = @cos.abs() + @sin.abs()
   for x in (@x - spread).floor_div(whole)..=(@x + spread).floor_div(whole) {
@@ -72,7 +72,7 @@ pub fn Tilt.strikes(self, animal: Animal, cell: Cell) -> Bool {
 }
 
 pub fn Tilt.fits(self, animal: Animal, ground: Ground) -> Bool {
-  claim if result { is_clear(self, animal, ground) }
+  claim result == is_clear(self, animal, ground)
 
   animal.squares.all(square => @carry(square.cell).is_clear_of(ground))
 }

@@ -3,7 +3,7 @@ import ./balance { Edge, center_of_weight, is_outermost, is_overbalanced, passed
 import ./grid { Cell }
 import ./roll { Frame, is_gradual, is_landing, is_lawful, keeps_boulders, landing, roll_frames }
 import ./scene { Scene }
-import ./tilt { Tilt }
+import ./tilt { Tilt, is_clear }
 
 // If there's no room for a clean roll, it tries skidding a square forward, and then a square back.
 const skids = [0, 1, -1]
@@ -36,6 +36,13 @@ pub fn weigh(scene: Scene) -> Verdict {
   claim if result is :rolls(tip, after) { tip.accounts_for(after.ground.boulders) }
   claim if result is :leans(tip) { moves_no_boulder(tip.frames, scene) }
 
+  // It leans only if it can't roll, even with a skid, and then until something catches it.
+  claim if result is :leans(tip) {
+    every skid in -1..=1 { not can_roll(scene, tip.edge, skid) }
+  }
+
+  claim if result is :leans(tip) { is_caught(tip.frames, scene, tip.edge) }
+
   edge = passed_edge(scene) else return :holds
   for skid in skids {
     frames = roll_frames(scene, edge, skid) else continue
@@ -55,7 +62,7 @@ pub fn weigh(scene: Scene) -> Verdict {
 // It can't get all the way over, so it tips until something catches it.
 fn lean_frames(scene: Scene, edge: Edge) -> List<Frame> {
   claim every frame in result { is_lawful(frame, scene, edge) }
-  claim moves_no_boulder(result, scene)
+  claim moves_no_boulder(result, scene) and is_caught(result, scene, edge)
   claim every i, frame in result { frame.tilt.degrees == (i + 1) * edge.side.sign }
 
   var frames = List<Frame>()
@@ -66,6 +73,20 @@ fn lean_frames(scene: Scene, edge: Edge) -> List<Frame> {
   }
 
   frames
+}
+
+spec fn can_roll(scene: Scene, edge: Edge, skid: Int) -> Bool {
+  frames = roll_frames(scene, edge, skid) else return false
+  last = frames.last() else return false
+  landed = landing(scene, edge, last) else return false
+  center_of_weight(landed.animal).y > center_of_weight(scene.animal).y
+}
+
+// One more degree would put it in rock or a boulder, or else complete a quarter turn.
+spec fn is_caught(frames: [Frame], scene: Scene, edge: Edge) -> Bool {
+  if frames.size >= 89 { return true }
+  further = Tilt { pivot: edge.corner, degrees: (frames.size + 1) * edge.side.sign }
+  not is_clear(further, scene.animal, scene.ground)
 }
 
 // It makes a whole quarter turn, lands as its last frame has it, and ends with its weight lower.
