@@ -13,6 +13,17 @@ pub fn margin_of(scene: Scene) -> Margin? {
     (margin.inside < 0) == (is_overbalanced(scene, :left) or is_overbalanced(scene, :right))
   }
 
+  // It names the side that it would tip to, and otherwise the nearer one.
+  claim if result is some(margin) {
+    (margin.inside < 0) == is_overbalanced(scene, margin.side)
+      and leeway(scene, margin.side) == margin.inside
+      and every side: Side {
+        leeway(scene, side) is some(inside) and margin.inside <= inside
+      }
+  }
+
+  claim (result is none) == scene.supports().is_empty()
+
   left = try leeway(scene, :left)
   right = try leeway(scene, :right)
   side = if left < right { Side.left } else { Side.right }

@@ -37,6 +37,7 @@ pub fn outermost_edge(scene: Scene, side: Side) -> Edge? {
 // How far the center of weight is inside the edge on one side, times its divisor.
 pub fn leeway(scene: Scene, side: Side) -> Int? {
   claim is_overbalanced(scene, side) == (result is some(inside) and inside < 0)
+  claim (result is none) == scene.supports().is_empty()
 
   edge = try outermost_edge(scene, side)
   center = center_of_weight(scene.animal)

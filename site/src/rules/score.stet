@@ -19,5 +19,12 @@ pub fn Progress.record(edit self, gully: Str, wriggles: Int) {
   // No score is ever lost, or replaced by a worse one.
   claim every name, before in old @fewest { @fewest.get(name) is some(now) and now <= before }
 
+  // No other gully's score changes or appears, and the same gully stays open.
+  claim every name: Text {
+    name == gully or @fewest.get(name) == (old @fewest).get(name)
+  }
+
+  claim @last_opened == old @last_opened
+
   @fewest[gully] = min(wriggles, @fewest.get(gully) else wriggles)
 }
