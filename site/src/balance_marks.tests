@@ -41,6 +41,7 @@ test "pointing at a wriggle shows where it would put the balance, without making
 
   tab.focus("Splay the front leg")
   expect text_of(tab, "#forecast") == "Next: 0.39 squares inside the right edge"
+  expect tab.count(css(".forecast")) == 1 and tab.count(css(".forecast.over")) == 0
 }
 
 test "the squares and their weights can be shown, and stay on after a reload" {

@@ -1,10 +1,12 @@
 // These try every wriggle from every position that a player can reach. They look at what would be
 // drawn, with geometry of their own.
+import math { pi }
 import ./drawing/figure { Figure }
 import ./drawing/film { Film, Shot }
 import ./drawing/point { Point }
+import ./rules/balance { passed_edge }
 import ./rules/ferns { is_home }
-import ./rules/grid { Cell }
+import ./rules/grid { Cell, Side }
 import ./rules/pose { all_moves }
 import ./rules/search { Position, Search }
 import ./rules/wriggle { Outcome, Rest, wriggle }
@@ -12,14 +14,14 @@ import ./rules/wriggle { Outcome, Rest, wriggle }
 expect all.map(gully => gully.par()) == [3, 4, 4, 5, 6, 6, 8, 9, 9, 10, 12, 15]
 
 test "no gully can be solved in fewer wriggles than its solution takes" {
-  gully = all[each(0..12)]
+  gully = all[each(0..all.size)]
   :route(shortest) = Search(gully.start.scene, gully.ferns).finish() else panic("there's no route")
   expect shortest.size == gully.par()
 }
 
 test "every wriggle ends in a rest that looks right" {
   set_time_limit(120s)
-  gully = all[each(0..12)]
+  gully = all[each(0..all.size)]
   try_every_wriggle(gully, (_, outcome) => {
     ground = outcome.rest.scene.ground
     expect Set.of(ground.boulders).size == gully.start.scene.ground.boulders.size
@@ -36,7 +38,7 @@ test "every wriggle ends in a rest that looks right" {
 
 test "between the rules' frames, nothing passes through anything else, and nothing jumps" {
   set_time_limit(300s)
-  try_every_wriggle(all[each(0..12)], (before, outcome) => {
+  try_every_wriggle(all[each(0..all.size)], (before, outcome) => {
     film = Film(before, outcome)
     var last = Shot(before)
     var time = 0.0
@@ -46,6 +48,7 @@ test "between the rules' frames, nothing passes through anything else, and nothi
       expect is_drawn_clear(shot)
       expect are_squares_apart(shot.figure) and are_parts_on_their_squares(shot.figure)
       expect are_boulders_clear(shot)
+      expect is_level_or_overbalanced(shot)
       expect distance(shot.figure.center, weighted_mean(shot.figure)) < rounding
       expect distance(shot.figure.origin, last.figure.origin) < 1.0
       expect shot.boulders.size == last.boulders.size
@@ -117,6 +120,14 @@ fn are_boulders_clear(shot: Shot) -> Bool {
   }
 
   true
+}
+
+// The gauge and the supports are drawn from the shot's scene. So whenever the animal is seen at an
+// angle, they show its center past an edge, on the side that it's turning to.
+fn is_level_or_overbalanced(shot: Shot) -> Bool {
+  turn = (shot.figure.degrees - 90.0 * F64(shot.scene.animal.placement.turns)) * pi / 180.0
+  if turn.sin().abs() < rounding { return turn.cos() > 0.0 }
+  passed_edge(shot.scene)?.side == if turn.sin() > 0.0 { Side.right } else { Side.left }
 }
 
 fn weighted_mean(figure: Figure) -> Point {
