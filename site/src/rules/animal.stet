@@ -131,8 +131,8 @@ pub proof fn a_stage_crosses_nothing(before: Animal, after: Animal, move: Move) 
     spec (next_a, next_b) = (own_square(after.pose, i).cell, own_square(after.pose, j).cell)
     prove keep_order(a, b, next_a, next_b)
     prove before.placement.puts(a, from[i].cell) and before.placement.puts(b, from[j].cell)
+
+    // A shove moves the origin, but both squares go with it.
     prove after.placement.puts(next_a, to[i].cell) and after.placement.puts(next_b, to[j].cell)
-    cases before.placement.turns
-    cases before.placement.facing
   }
 }

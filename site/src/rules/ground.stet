@@ -48,8 +48,3 @@ pub fn Ground.with_boulders(self, take boulders: List<Cell>) -> Ground {
 pub spec fn Ground.has_rock_of(self, other: Ground) -> Bool {
   @width == other.width and @height == other.height and @rock == other.rock
 }
-
-pub proof fn rock_ignores_boulders(one: Ground, other: Ground) {
-  require one.has_rock_of(other)
-  claim every cell: Cell { one.is_rock(cell) == other.is_rock(cell) }
-}

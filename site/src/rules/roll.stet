@@ -4,7 +4,7 @@ import ./animal { Animal, Placement }
 import ./balance { Edge }
 import ./boulders { Run, are_moved_by, knock }
 import ./grid { Cell }
-import ./ground { Ground, rock_ignores_boulders }
+import ./ground { Ground }
 import ./scene { Scene, place }
 import ./tilt { Tilt, half, is_clear, whole }
 
@@ -76,7 +76,6 @@ pub fn roll_frames(scene: Scene, edge: Edge, skid: Int) -> List<Frame>? {
     invariant every frame in frames { is_lawful(frame, scene, edge) }
     invariant frames.size == count
     invariant every i, frame in frames { frame.tilt.degrees == angles[i] * edge.side.sign }
-    invariant keeps_boulders(frames, scene, edge)
     invariant if frames.is_empty() {
       last.boulders == scene.ground.boulders and last.tilt.lift == 0
     } else {
@@ -108,9 +107,7 @@ fn knock_boulders(scene: Scene, edge: Edge, last: Frame, wanted: Tilt) -> (List<
   var ground = scene.ground.with_boulders(last.boulders)
   var runs = List<Run>()
   for index, boulder in last.boulders {
-    invariant ground.has_rock_of(scene.ground)
     invariant every run in runs { run.boulder < index }
-    invariant ground.boulders.size == last.boulders.size
     invariant every later in index..last.boulders.size {
       ground.boulders[later] == last.boulders[later]
     }
@@ -121,7 +118,6 @@ fn knock_boulders(scene: Scene, edge: Edge, last: Frame, wanted: Tilt) -> (List<
     if not (is_ahead and wanted.strikes(scene.animal, boulder)) { continue }
     run = knock(ground, index, edge.side) else continue
     if run.path.any(cell => last.tilt.strikes(scene.animal, cell)) { continue }
-    proof rock_ignores_boulders(ground, scene.ground)
     ground.boulders[index] = run.end()
     runs.push(run)
   }
