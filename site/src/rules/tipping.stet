@@ -34,14 +34,7 @@ pub fn weigh(scene: Scene) -> Verdict {
 
   claim if result is :rolls(tip, after) { tip.lands_in(after) }
   claim if result is :rolls(tip, after) { tip.accounts_for(after.ground.boulders) }
-  claim if result is :leans(tip) { moves_no_boulder(tip.frames, scene) }
-
-  // It leans only if it can't roll, even with a skid, and then until something catches it.
-  claim if result is :leans(tip) {
-    every skid in -1..=1 { not can_roll(scene, tip.edge, skid) }
-  }
-
-  claim if result is :leans(tip) { is_caught(tip.frames, scene, tip.edge) }
+  claim if result is :leans(tip) { tip.is_a_lean() }
 
   edge = passed_edge(scene) else return :holds
   for skid in skids {
@@ -73,6 +66,13 @@ fn lean_frames(scene: Scene, edge: Edge) -> List<Frame> {
   }
 
   frames
+}
+
+// It can't roll, even with a skid, so it goes on until something catches it, and moves no boulder.
+pub spec fn Tip.is_a_lean(self) -> Bool {
+  (every skid in -1..=1 { not can_roll(@scene, @edge, skid) })
+    and is_caught(@frames, @scene, @edge)
+    and moves_no_boulder(@frames, @scene)
 }
 
 spec fn can_roll(scene: Scene, edge: Edge, skid: Int) -> Bool {
@@ -117,7 +117,7 @@ proof fn frame_is_accounted_for(tip: Tip, index: Int) {
   if index > 0 { frame_is_accounted_for(tip, index - 1) }
 }
 
-pub spec fn moves_no_boulder(frames: [Frame], scene: Scene) -> Bool {
+spec fn moves_no_boulder(frames: [Frame], scene: Scene) -> Bool {
   every frame in frames {
     frame.boulders == scene.ground.boulders and frame.runs.is_empty()
   }

@@ -3,7 +3,7 @@ import ./balance { is_overbalanced }
 import ./pose { Move }
 import ./scene { Scene, place }
 import ./swing { Refusal, Swing, is_swung, swing }
-import ./tipping { Tip, moves_no_boulder, weigh }
+import ./tipping { Tip, weigh }
 
 pub type Step = swing(Swing) | fall(from: Scene, to: Scene) | roll(tip: Tip, landed: Scene)
 
@@ -13,7 +13,7 @@ pub type Rest { pub readonly scene: Scene, pub readonly lean: Tip? }
   claim not @scene.supports().is_empty()
   claim (@lean is none) == not (is_overbalanced(@scene, :left) or is_overbalanced(@scene, :right))
   claim if @lean is some(tip) { tip.scene == @scene }
-  claim if @lean is some(tip) { moves_no_boulder(tip.frames, @scene) }
+  claim if @lean is some(tip) { tip.is_a_lean() }
 
 pub data Outcome { steps: List<Step>, rest: Rest }
 
