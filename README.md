@@ -34,34 +34,59 @@ been tried in Chromium. It needs Node 22.15 or later to build.
 
 ## What's proved
 
-These hold in any gully, for calls that return. Nothing proves that a call ends or doesn't panic.
+These hold in any gully, for calls that return. Nothing proves that a wriggle or a search ends, or
+that it doesn't panic. Every proof stops at the rules' answer, and none says what the page draws.
 
-- **It tips only when its center of weight lies beyond its outermost support,** and toward that
-  side. The center is the exact weighted mean of its squares. An animal that's held up and balanced
-  stays as it is. One that's at rest is held up, and is counted as leaning exactly when it's
-  overbalanced. The gauge's margin is negative in exactly those cases too.
+- **It tips only when its center of weight lies beyond its outermost support,** toward that side,
+  and about that support's top outer corner. That's measured by the exact weighted mean of its
+  squares, with the weights above. If a swing leaves it held up and balanced, the wriggle ends
+  there. One that's at rest is held up, and is counted as leaning exactly when it's overbalanced.
+  The gauge's margin is negative in exactly those cases too, and names that side.
 - **Its squares never overlap each other, rock or a boulder:** at rest, at both stages of a swing,
-  and at each square of a fall. In each frame that the rules make for a roll or a lean, every
-  tilted square passes a separating-axis test against all the rock and boulders. Where a tilt puts
-  each square, and that this test means "shares no point", are only tested.
-- **A wriggle changes the pose of just one part,** by one step, and leaves the rock alone. A knocked
-  boulder never passes through rock or another boulder.
-- **No gully can be made unless its solution reaches the ferns** by the same `wriggle` that the page
-  calls. That's checked each time one is made, which is while the page is built.
-- Recording a score never loses a best one, or makes it worse.
+  and at each square of a fall. No two of them change sides between stages, so no part has to pass
+  through another. The rules' frames for a roll or a lean are at most 3° apart, and in each, every
+  tilted square passes a separating-axis test against the rock and all of the gully's boulders.
+  Where a tilt puts each square, and that this test means "shares no point", are only tested.
+- **A wriggle is one swing, and then only falls and rolls, each starting where the last ended.** The
+  swing changes the pose of just one part, by one step, and moves the body only if the part has no
+  room. It falls only when nothing holds it up, and straight down. A roll is a whole quarter turn,
+  and puts the animal's origin where its last frame has it. A lean goes on until it's caught, or
+  reaches 89°. The rock never changes.
+- **A wriggle keeps every boulder, and moves only those that a roll strikes.** A knocked one goes a
+  square at a time, down or onward, from where it lay to where it ends up, and never through rock or
+  another boulder. Finding which ones are struck is only tested.
+- **No gully can be made unless its solution gets the animal home,** as the rules above define that,
+  with no move refused, by the same `wriggle` that the page calls. The replay itself is a check that
+  runs each time a gully is made, which is while the page is built.
+- **The search behind the hints never gives a false answer.** A route that it gives leads home, and
+  no shorter one does. If it reports a dead end, no series of wriggles leads home, however long.
+  That the page shows the answer for the position that's on the screen is only tested.
+- Recording a score never loses a best one, makes it worse, or changes another gully's.
+
+## What's checked at run time
+
+A pose's stages have to be in range, and a map has to be a rectangle. A gully that breaks either
+rule, or has no solution that replays, fails the build.
 
 ## What's only tested
 
-- How a map is read, which squares and weights each pose has, and when a wriggle is refused.
-- Whether a tip rolls or leans, where a roll or a fall lands and which way up, which boulders are
-  knocked, and what counts as home.
-- That par is the fewest wriggles possible, by a search of each gully. Hints and dead ends come from
-  that search, which isn't proved.
-- The animation between the rules' frames, which are up to 3° apart. A test films every wriggle
-  from every position that can be reached, and looks every 23 ms at nine points of each square. The
-  outer ones are a twentieth of a square in from its sides, and none may be in rock or a boulder.
-- All that the page shows, and its controls. Page tests read back the animal, the rock, the balance
-  point, the supports and the scores, and play every solution at the keyboard. No test hears the
+- How a map is read, and which squares each pose has.
+- When a wriggle is refused. The proofs would still pass if more were refused, so a test compares
+  that with a plain version, in generated gullies.
+- Whether there's room for a roll, how high it rides and which way it skids, and the height of the
+  center of weight, by which a roll has to go downhill. In generated gullies too, a roll doesn't
+  hop, all its squares end just where it lands, and no boulder is left in the air.
+- That par is the fewest wriggles possible, by a search of each gully. The search is also compared
+  with a plain chart of the twelve gullies, from every position that can be reached.
+- The animation between the rules' frames. A test films every wriggle from every position that can
+  be reached, and looks every 23 ms. No two of the animal's squares may overlap, and no boulder may
+  jump, or be in rock or another boulder. It tries nine points of each square, the outer ones a
+  twentieth of a square in from its sides, and none may be in rock or a boulder.
+- That the balance point is always marked at the center of weight. Page tests weigh the animal as
+  it's drawn, in every frame of swings, rolls, falls and a lean in three gullies. The filmed test
+  checks the point that the page is given, in all twelve.
+- All else that the page shows, and its controls. Page tests read back the animal, the rock, the
+  boulders, the supports and the scores, and play every solution at the keyboard. No test hears the
   sound.
 
 ## The code
@@ -69,6 +94,7 @@ These hold in any gully, for calls that return. Nothing proves that a call ends 
 | In site/src | What it has |
 |-|-|
 | rules/ | The rules and their claims, in whole numbers. Start at wriggle.stet |
+| rules/proofs/ | Why the search's answers are true |
 | gullies.stet | The maps and their solutions |
 | drawing/ | Turns the rules' scenes into shapes and timed frames |
 | game, projector, scout, records, settings | The state: play, animation, hints and what's saved |
