@@ -50,8 +50,9 @@ that it doesn't panic. Every proof stops at the rules' answer, and none says wha
 - **A wriggle is one swing, and then only falls and rolls, each starting where the last ended.** The
   swing changes the pose of just one part, by one step, and moves the body only if the part has no
   room. It falls only when nothing holds it up, and straight down. A roll is a whole quarter turn,
-  and puts the animal's origin where its last frame has it. A lean goes on until it's caught, or
-  reaches 89°. The rock never changes.
+  and puts the animal's origin where its last frame has it. It tries a clean roll, a skid forward
+  and a skid back, in that order, and only then leans, until it's caught or reaches 89°. The rock
+  never changes.
 - **A wriggle keeps every boulder, and moves only those that a roll strikes.** A knocked one goes a
   square at a time, down or onward, from where it lay to where it ends up, and never through rock or
   another boulder. Finding which ones are struck is only tested.
@@ -73,7 +74,7 @@ rule, or has no solution that replays, fails the build.
 - How a map is read, and which squares each pose has.
 - When a wriggle is refused. The proofs would still pass if more were refused, so a test compares
   that with a plain version, in generated gullies.
-- Whether there's room for a roll, how high it rides and which way it skids, and the height of the
+- Whether there's room for a roll, how high it rides and how far it slides, and the height of the
   center of weight, by which a roll has to go downhill. In generated gullies too, a roll doesn't
   hop, all its squares end just where it lands, and no boulder is left in the air.
 - That par is the fewest wriggles possible, by a search of each gully. The search is also compared

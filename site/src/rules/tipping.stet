@@ -35,6 +35,9 @@ pub fn weigh(scene: Scene) -> Verdict {
   claim if result is :rolls(tip, after) { tip.lands_in(after) }
   claim if result is :rolls(tip, after) { tip.accounts_for(after.ground.boulders) }
   claim if result is :leans(tip) { tip.is_a_lean() }
+  claim if result is :rolls(tip, _) {
+    roll_frames(scene, tip.edge, least_skid(scene, tip.edge)) == tip.frames
+  }
 
   edge = passed_edge(scene) else return :holds
   for skid in skids {
@@ -73,6 +76,11 @@ pub spec fn Tip.is_a_lean(self) -> Bool {
   (every skid in -1..=1 { not can_roll(@scene, @edge, skid) })
     and is_caught(@frames, @scene, @edge)
     and moves_no_boulder(@frames, @scene)
+}
+
+// It skids only if it has to, and backward only as a last resort.
+spec fn least_skid(scene: Scene, edge: Edge) -> Int {
+  if can_roll(scene, edge, 0) { 0 } else if can_roll(scene, edge, 1) { 1 } else { -1 }
 }
 
 spec fn can_roll(scene: Scene, edge: Edge, skid: Int) -> Bool {
