@@ -9,6 +9,7 @@ import ./rules/ferns { is_home }
 import ./rules/grid { Cell, Side }
 import ./rules/pose { all_moves }
 import ./rules/search { Position, Search }
+import ./rules/staging { to_back, to_belly }
 import ./rules/wriggle { Outcome, Rest, wriggle }
 
 expect all.map(gully => gully.par()) == [3, 4, 4, 5, 6, 6, 8, 9, 9, 10, 12, 15]
@@ -62,6 +63,20 @@ test "between the rules' frames, nothing passes through anything else, and nothi
   })
 }
 
+test "a roll in Stepping Stone gets past the corner of a ledge without cutting into it" {
+  var rest = all[6].start
+  for move in [to_back(:tail), to_belly(:neck), to_belly(:neck), to_back(:neck)] {
+    rest = wriggle(rest.scene, move).rest
+  }
+
+  film = Film(rest, wriggle(rest.scene, to_back(:front_leg)))
+  var time = 0.0
+  while not film.is_over(time) {
+    expect depth_in_rock(film.shot(time)) < hairline
+    time += 1.0
+  }
+}
+
 fn try_every_wriggle(gully: Gully, look: fn(Rest, Outcome)) {
   var seen = Set.of([Position(gully.start.scene)])
   var waiting: List<Rest> = [gully.start]
@@ -90,6 +105,36 @@ fn is_drawn_clear(shot: Shot) -> Bool {
   }
 
   true
+}
+
+// The rules round their sines to a thousandth, and the page doesn't.
+const hairline = 0.005
+
+// How far the animal's squares reach into rock, at the deepest.
+fn depth_in_rock(shot: Shot) -> F64 {
+  axis = Point(1.0, 0.0).turned(shot.figure.degrees)
+  var deepest = 0.0
+  for (own, _) in shot.figure.squares {
+    middle = shot.figure.locate(own)
+    (first, last) = (cell_under(middle - Point(0.75, 0.75)), cell_under(middle + Point(0.75, 0.75)))
+    for x in first.x..=last.x {
+      for y in first.y..=last.y {
+        if shot.scene.ground.is_rock(Cell(x, y)) {
+          deepest = max(deepest, overlap(axis, Point.middle_of(Cell(x, y)) - middle))
+        }
+      }
+    }
+  }
+
+  deepest
+}
+
+// How far a level square would have to move to get clear of one whose side points along `axis`.
+// `gap` leads from the one's middle to the other's.
+fn overlap(axis: Point, gap: Point) -> F64 {
+  (along, aside) = (gap.x * axis.x + gap.y * axis.y, gap.y * axis.x - gap.x * axis.y)
+  reach = (1.0 + axis.x.abs() + axis.y.abs()) / 2.0
+  reach - max(max(gap.x.abs(), gap.y.abs()), max(along.abs(), aside.abs()))
 }
 
 const rounding = 1e-9
