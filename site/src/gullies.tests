@@ -44,9 +44,10 @@ test "between the rules' frames, nothing passes through anything else, and nothi
     var last = Shot(before)
     var time = 0.0
     while not film.is_over(time) {
-      time += 23.0
+      time += 7.0
       shot = film.shot(time)
-      expect is_drawn_clear(shot)
+      expect depth_in_rock(shot) < hairline
+      expect depth_in_boulders(shot) < hairline
       expect are_squares_apart(shot.figure) and are_parts_on_their_squares(shot.figure)
       expect are_boulders_clear(shot)
       expect is_level_or_overbalanced(shot)
@@ -90,23 +91,6 @@ fn try_every_wriggle(gully: Gully, look: fn(Rest, Outcome)) {
   }
 }
 
-// A square may cut a corner by a twentieth of its side, which its rounded drawing leaves empty.
-const rim = [-0.45, 0.0, 0.45]
-
-fn is_drawn_clear(shot: Shot) -> Bool {
-  for (middle, _) in shot.figure.squares {
-    for x in rim {
-      for y in rim {
-        point = shot.figure.locate(middle + Point(x, y))
-        if shot.scene.ground.is_rock(cell_under(point)) { return false }
-        if shot.boulders.any(boulder => distance(boulder, point) < 0.48) { return false }
-      }
-    }
-  }
-
-  true
-}
-
 // The rules round their sines to a thousandth, and the page doesn't.
 const hairline = 0.005
 
@@ -123,6 +107,19 @@ fn depth_in_rock(shot: Shot) -> F64 {
           deepest = max(deepest, overlap(axis, Point.middle_of(Cell(x, y)) - middle))
         }
       }
+    }
+  }
+
+  deepest
+}
+
+// A boulder counts as a whole square, as it does in the rules.
+fn depth_in_boulders(shot: Shot) -> F64 {
+  axis = Point(1.0, 0.0).turned(shot.figure.degrees)
+  var deepest = 0.0
+  for boulder in shot.boulders {
+    for (own, _) in shot.figure.squares {
+      deepest = max(deepest, overlap(axis, boulder - shot.figure.locate(own)))
     }
   }
 
@@ -155,6 +152,9 @@ fn are_parts_on_their_squares(figure: Figure) -> Bool {
   figure.squares[14..].map(square => square.0)
     == [figure.mid_tail, figure.club, figure.head, figure.hind_foot, figure.front_foot]
 }
+
+// Points of a boulder, which is drawn a little smaller than its square.
+const rim = [-0.45, 0.0, 0.45]
 
 fn are_boulders_clear(shot: Shot) -> Bool {
   for later, middle in shot.boulders {
