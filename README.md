@@ -45,8 +45,9 @@ that it doesn't panic. Every proof stops at the rules' answer, and none says wha
 - **Its squares never overlap each other, rock or a boulder:** at rest, at both stages of a swing,
   and at each square of a fall. No two of them change sides between stages, so no part has to pass
   through another. The rules' frames for a roll or a lean are at most 3° apart, and in each, every
-  tilted square passes a separating-axis test against the rock and all of the gully's boulders.
-  Where a tilt puts each square, and that this test means "shares no point", are only tested.
+  tilted square passes a separating-axis test against the rock and all of the gully's boulders. So
+  does each tilt that the animation puts between those frames. Where a tilt puts each square, and
+  that this test means "shares no point", are only tested.
 - **A wriggle is one swing, and then only falls and rolls, each starting where the last ended.** The
   swing changes the pose of just one part, by one step, and moves the body only if the part has no
   room. It falls only when nothing holds it up, and straight down. A roll is a whole quarter turn,
@@ -79,10 +80,10 @@ rule, or has no solution that replays, fails the build.
   hop, all its squares end just where it lands, and no boulder is left in the air.
 - That par is the fewest wriggles possible, by a search of each gully. The search is also compared
   with a plain chart of the twelve gullies, from every position that can be reached.
-- The animation between the rules' frames. A test films every wriggle from every position that can
-  be reached, and looks every 23 ms. No two of the animal's squares may overlap, and no boulder may
-  jump, or be in rock or another boulder. It tries nine points of each square, the outer ones a
-  twentieth of a square in from its sides, and none may be in rock or a boulder.
+- The animation as a whole. A test films every wriggle from every position that can be reached, and
+  looks every 7 ms. No two of the animal's squares may overlap, and none may be in rock or a boulder
+  by more than rounding, which is a two-hundredth of a square. Nothing may jump, and no boulder may
+  be in rock or another boulder.
 - That the balance point is always marked at the center of weight. Page tests weigh the animal as
   it's drawn, in every frame of swings, rolls, falls and a lean in three gullies. The filmed test
   checks the point that the page is given, in all twelve.

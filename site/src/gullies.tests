@@ -52,9 +52,9 @@ test "between the rules' frames, nothing passes through anything else, and nothi
       expect are_boulders_clear(shot)
       expect is_level_or_overbalanced(shot)
       expect distance(shot.figure.center, weighted_mean(shot.figure)) < rounding
-      expect distance(shot.figure.origin, last.figure.origin) < 1.0
+      expect distance(shot.figure.origin, last.figure.origin) < 0.3
       expect shot.boulders.size == last.boulders.size
-      for i, boulder in shot.boulders { expect distance(boulder, last.boulders[i]) < 0.6 }
+      for i, boulder in shot.boulders { expect distance(boulder, last.boulders[i]) < 0.18 }
       last = shot
     }
 

@@ -1,6 +1,8 @@
 // Gives times, in milliseconds, to the steps of a wriggle. The rules have already decided all that
-// happens, and a film only glides from each of their moments to the next.
+// happens. A film glides through a swing or a fall, but a glide at an angle could cut into rock, so
+// there it goes straight from one tilt that fits to the next.
 import ./figure { Figure }
+import ./passage { tilts_between }
 import ./point { Point }
 import ../rules/boulders { Run }
 import ../rules/grid { Cell }
@@ -29,7 +31,13 @@ pub fn Shot.new(rest: Rest) -> Shot {
   Shot { figure, boulders, scene: rest.scene }
 }
 
-data Keyframe { time: F64, figure: Figure, scene: Scene, is_tumbling: Bool = false }
+data Keyframe {
+  time: F64,
+  figure: Figure,
+  scene: Scene,
+  is_tumbling: Bool = false,
+  is_glided_to: Bool = true,
+}
 
 pub type Noise = grunt | creak | knock | thud
 
@@ -70,17 +78,13 @@ fn Film.add_cue(edit self, noise: Noise, struck: [Cell]) {
 
 // An animal that was leaning heaves itself level before it wriggles.
 fn Film.add_heave(edit self, tip: Tip) {
-  level = Figure(tip.scene.animal)
   for count in reverse 0..tip.frames.size {
-    @add(lean_time_per_degree, level.tilted(tip.tilt_after(count)), tip.scene)
+    @add_tilt(lean_time_per_degree, tip, tip.tilt_after(count))
   }
 }
 
 fn Film.add_lean(edit self, tip: Tip) {
-  level = Figure(tip.scene.animal)
-  for frame in tip.frames {
-    @add(lean_time_per_degree, level.tilted(frame.tilt), tip.scene)
-  }
+  for frame in tip.frames { @add_tilt(lean_time_per_degree, tip, frame.tilt) }
 }
 
 fn Film.add_swing(edit self, swing: Swing) {
@@ -100,31 +104,34 @@ fn Film.add_roll(edit self, tip: Tip) {
   if not @is_under_way() { @add(teeter_time, Figure(tip.scene.animal), tip.scene) }
   @add_cue(:creak, [])
   for count, frame in tip.frames {
-    last = tip.tilt_after(count)
+    var last = tip.tilt_after(count)
     for run in frame.runs {
       @runs.push((@length(), run))
       @add_cue(:knock, run.path[..1])
       pause = boulder_time_per_square * F64(min(run.path.size - 1, head_start))
-      @add_tilt(pause, tip, last)
+      @add_tilt(pause, tip, last, is_tumbling: true)
     }
 
-    // It rises before it turns and drops afterward, so that it doesn't cut across a corner.
-    lift = max(frame.tilt.lift, last.lift)
-    @add_lift(tip, last, lift)
-    @add_tilt(9.0 + sluggishness / F64(count + 2), tip, Tilt { ..frame.tilt, lift })
-    @add_lift(tip, Tilt { ..frame.tilt, lift }, frame.tilt.lift)
+    ground = tip.scene.ground.with_boulders(frame.boulders)
+    frame_time = 9.0 + sluggishness / F64(count + 2)
+    time_per_degree = frame_time / F64((frame.tilt.degrees - last.degrees).abs())
+    for tilt in tilts_between(last, frame.tilt, tip.scene.animal, ground) + [frame.tilt] {
+      turning = time_per_degree * F64((tilt.degrees - last.degrees).abs())
+      lifting = fall_time_per_square * F64((tilt.lift - last.lift).abs()) / F64(whole)
+      @add_tilt(turning + lifting, tip, tilt, is_tumbling: true)
+      last = tilt
+    }
   }
 }
 
-fn Film.add_lift(edit self, tip: Tip, from: Tilt, lift: Int) {
-  squares = F64((lift - from.lift).abs()) / F64(whole)
-  if lift != from.lift {
-    @add_tilt(squares * fall_time_per_square, tip, Tilt { ..from, lift })
-  }
-}
-
-fn Film.add_tilt(edit self, duration: F64, tip: Tip, tilt: Tilt) {
-  @add(duration, Figure(tip.scene.animal).tilted(tilt), tip.scene, is_tumbling: true)
+fn Film.add_tilt(edit self, duration: F64, tip: Tip, tilt: Tilt, is_tumbling: Bool = false) {
+  @keyframes.push(Keyframe {
+    time: @length() + duration,
+    figure: Figure(tip.scene.animal).tilted(tilt),
+    scene: tip.scene,
+    is_tumbling,
+    is_glided_to: false,
+  })
 }
 
 // A boulder may still be rolling when the animal has stopped.
@@ -143,7 +150,7 @@ pub fn Film.shot(self, time: F64) -> Shot {
   next = @keyframes[index]
   share = min((time - last.time) / (next.time - last.time), 1.0)
   Shot {
-    figure: last.figure.toward(next.figure, share),
+    figure: last.figure.toward(next.figure, if next.is_glided_to { share } else { share.floor() }),
     boulders: @boulders_at(time),
     scene: next.scene,
     is_tumbling: next.is_tumbling,
