@@ -1,5 +1,5 @@
-import test_tabs { css }
-import ./reading { open_muted, play }
+import test_tabs { BoundingBox, BrowserTab, css }
+import ./reading { open_gully, open_muted, play, text_of }
 
 with test_tabs
 
@@ -9,4 +9,42 @@ test "on a phone that's held sideways, the result doesn't hide the balance point
   tab.set_frame_rate(10)
   play(tab, "q q q")
   expect not tab.bounding_box(css(".caption")).overlaps(tab.bounding_box(css(".balance-point")))
+}
+
+const windows = [
+  (320, 568), (390, 700), (568, 320), (667, 375), (780, 370), (700, 600), (820, 1100), (1280, 800),
+]
+
+test "in any window, each kind of caption can be read in full, and leaves the picture in view" {
+  set_time_limit(120s)
+  (number, keys, opening) = each(
+    (8, "", "There isn't much height"),
+    (1, "z", "The tail is in the way"),
+    (12, "h", "Swing the tail"),
+    (10, "w s z q", "Its weight is past"),
+    (4, "w z w q q q q z x", "It's stuck!"),
+    (1, "q q q", "On its feet"),
+  )
+
+  tab = open_gully(number)
+  tab.set_frame_rate(10)
+  play(tab, keys)
+  expect text_of(tab, ".commentary").starts_with(opening)
+  for (width, height) in windows {
+    tab.resize(width, height)
+    (main, picture) = (box_of(tab, "main"), box_of(tab, ".picture"))
+    expect not box_of(tab, ".caption").overlaps(picture)
+    expect tab.bounding_boxes(css(".caption > *")).all(part => is_within(part, main))
+    expect is_within(box_of(tab, ".balance-point"), picture) and is_within(picture, main)
+    expect picture.height >= main.height / 2.0
+  }
+}
+
+fn box_of(tab: BrowserTab, selector: Str) -> BoundingBox { tab.bounding_box(css(selector)) }
+
+fn is_within(inner: BoundingBox, outer: BoundingBox) -> Bool {
+  outer.x <= inner.x
+    and inner.x + inner.width <= outer.x + outer.width
+    and outer.y <= inner.y
+    and inner.y + inner.height <= outer.y + outer.height
 }
