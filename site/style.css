@@ -41,13 +41,21 @@
 .game > header button:hover { background: #ffffff38; }
 .game > header button:focus-visible { outline-color: var(--paper); }
 
-.game > main { position: relative; overflow: hidden; }
+/* The caption's row has room for two lines. If it needs more, the picture gives way. */
+.game > main {
+  display: grid;
+  grid-template: minmax(0, 1fr) minmax(4.4rem, auto) / minmax(0, 1fr);
+  position: relative;
+  overflow: hidden;
+  container-type: inline-size;
+}
 
 /* The landscape spills over its edges, to lie behind the caption. */
 .picture {
   position: absolute;
+  grid-area: 1 / 1 / 2 / 2;
   width: 100%;
-  height: calc(100% - 3.8rem);
+  height: 100%;
   overflow: visible;
   user-select: none;
   touch-action: manipulation;

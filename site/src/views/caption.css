@@ -1,12 +1,12 @@
 .caption {
-  position: absolute;
-  inset: auto 0.6rem 0.6rem;
+  position: relative;
+  grid-row: 2;
+  place-self: end center;
   display: flex;
   align-items: center;
   gap: 0.8rem;
-  width: fit-content;
   max-width: 40rem;
-  margin-inline: auto;
+  margin: 0 0.6rem 0.6rem;
   padding: 0.55rem 1rem;
   border-radius: var(--radius);
   background: var(--paper);
@@ -19,10 +19,16 @@ button { flex: none; font-size: 1rem; }
 .arrived { max-width: none; background: #f0f8dc; font-size: 1.5rem; }
 .arrived p { font-weight: 600; text-align: start; }
 
-@media (max-width: 40rem) {
+@container (max-width: 40rem) {
   .caption { gap: 0.5rem; padding: 0.4rem 0.6rem; }
   p, button { font-size: 0.85rem; }
   .arrived { font-size: 0.9rem; }
+}
+
+/* The words get a line of their own, above the fronds and the button. */
+@container (max-width: 21rem) {
+  .arrived { flex-wrap: wrap; justify-content: center; row-gap: 0.3rem; }
+  .arrived p { order: -1; width: 100%; text-align: center; }
 }
 
 @media (prefers-reduced-motion: no-preference) {
