@@ -49,6 +49,17 @@ test "where it can't roll, it leans and says so, and its arrows lean with it" {
   expect transform_of(tab, ".handle-tail_to_belly path") == "rotate(-99)"
 }
 
+test "where it's wedged, it stays level, and isn't said to lean" {
+  tab = open_muted()
+  play(tab, "q a")
+
+  // Its tail hangs against the cliff, under the ledge that it would tip over.
+  expect transform_of(tab, ".dinosaur") == "translate(8.500 5.500) rotate(270.0) scale(1 1)"
+  expect text_of(tab, "#margin") == "Balance: 0.89 squares past the right edge"
+  expect text_of(tab, ".commentary")
+    == "Its weight is past the edge, but it's wedged, so it can't tip."
+}
+
 test "a key that's held down makes one wriggle" {
   tab = open_muted()
   tab.key_down("x")
