@@ -28,7 +28,7 @@ pub live rest = @turn.rest
 pub live wriggles = @turn.wriggles
 pub live is_home = ferns.is_home(@rest.scene, @gully.ferns)
 pub live has_arrived = @is_home and not projector.is_running
-pub live is_leaning = @rest.lean is not none and not projector.is_rolling
+pub live lean = if projector.is_rolling { none } else { @rest.lean }
 
 pub live next_index = if @gully_index + 1 < gullies.all.size {
   some(@gully_index + 1)

@@ -11,6 +11,7 @@ import ./rules/pose { all_moves }
 import ./rules/search { Position, Search }
 import ./rules/staging { to_back, to_belly }
 import ./rules/wriggle { Outcome, Rest, wriggle }
+import ./words
 
 expect all.map(gully => gully.par()) == [3, 4, 4, 5, 6, 6, 8, 9, 9, 10, 12, 15]
 
@@ -34,6 +35,15 @@ test "every wriggle ends in a rest that looks right" {
       expect beyond * F64(tip.edge.side.sign) > 0.0
       expect not is_home(outcome.rest.scene, gully.ferns)
     }
+  })
+}
+
+test "it's said to lean just when it's drawn at an angle" {
+  set_time_limit(120s)
+  try_every_wriggle(all[each(0..all.size)], (_, outcome) => {
+    said = outcome.rest.lean.map(lean => words.describe_lean(lean)) else ""
+    is_level = Shot(outcome.rest).figure.degrees == Figure(outcome.rest.scene.animal).degrees
+    expect said.contains("leans") == not is_level
   })
 }
 

@@ -3,6 +3,7 @@ import ./margin { Margin }
 import ./rules/pose { Move, Part }
 import ./rules/search { Finding }
 import ./rules/swing { Refusal }
+import ./rules/tipping { Tip }
 
 pub fn part_name(part: Part) -> Text { part.name.replace("_", " ") }
 
@@ -38,7 +39,9 @@ pub fn describe_margin(found: Margin?) -> Text {
   "{margin.squares().abs().to_fixed(2)} squares {relation} the {margin.side.name} edge"
 }
 
-pub const leaning = "Its weight is past the edge, but it can't roll from here, so it leans."
+pub fn describe_lean(_lean: Tip) -> Text {
+  "Its weight is past the edge, but it can't roll from here, so it leans."
+}
 
 pub fn praise(wriggles: Int, par: Int) -> Text {
   verdict = if wriggles <= par { "Nobody can do it in fewer." } else { "It can be done in {par}." }

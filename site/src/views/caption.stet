@@ -27,6 +27,6 @@ fn commentary() -> Text {
   if game.excuse is some(excuse) { return excuse }
   if scout.is_stuck { return words.stuck }
   if scout.is_asked { return words.hint(scout.finding) }
-  if game.is_leaning { return words.leaning }
+  if game.lean is some(lean) { return words.describe_lean(lean) }
   game.gully.advice
 }
