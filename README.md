@@ -25,7 +25,8 @@ been tried in Chromium. It needs Node 22.15 or later to build.
   only when its center of weight is beyond the outermost one, so it holds when that's on the edge.
 - A tip becomes a quarter roll if there's room, and the center of weight ends up lower. On the way
   it can ride up over rock, and skid a square. Otherwise it leans until something catches it, and
-  heaves itself level before its next wriggle. Its balance is always measured while it's level.
+  heaves itself level before its next wriggle. If it can't tip by even a degree, it's wedged, and
+  stays level. Its balance is always measured while it's level.
 - A roll knocks the loose boulders that it strikes. They roll on and drop until they're stopped. A
   swing or a lean doesn't move them.
 - It's home when it's upright on two straight legs, with something under each foot, and one foot
@@ -40,7 +41,7 @@ that it doesn't panic. Every proof stops at the rules' answer, and none says wha
 - **It tips only when its center of weight lies beyond its outermost support,** toward that side,
   and about that support's top outer corner. That's measured by the exact weighted mean of its
   squares, with the weights above. If a swing leaves it held up and balanced, the wriggle ends
-  there. One that's at rest is held up, and is counted as leaning exactly when it's overbalanced.
+  there. One that's at rest is held up, and is counted as leaning or wedged exactly when it's overbalanced.
   The gauge's margin is negative in exactly those cases too, and names that side.
 - **Its squares never overlap each other, rock or a boulder:** at rest, at both stages of a swing,
   and at each square of a fall. No two of them change sides between stages, so no part has to pass

@@ -39,7 +39,11 @@ pub fn describe_margin(found: Margin?) -> Text {
   "{margin.squares().abs().to_fixed(2)} squares {relation} the {margin.side.name} edge"
 }
 
-pub fn describe_lean(_lean: Tip) -> Text {
+pub fn describe_lean(lean: Tip) -> Text {
+  if lean.frames.is_empty() {
+    return "Its weight is past the edge, but it's wedged, so it can't tip."
+  }
+
   "Its weight is past the edge, but it can't roll from here, so it leans."
 }
 

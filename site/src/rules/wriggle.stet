@@ -7,7 +7,8 @@ import ./tipping { Tip, weigh }
 
 pub type Step = swing(Swing) | fall(from: Scene, to: Scene) | roll(tip: Tip, landed: Scene)
 
-// `lean` shows how it has sagged, if it's overbalanced but can't roll.
+// `lean` shows how it has sagged, if it's overbalanced but can't roll. If it's wedged, and can't
+// tip by even a degree, that has no frames.
 pub type Rest { pub readonly scene: Scene, pub readonly lean: Tip? }
   // It never hangs in the air, and never sits there overbalanced without tipping.
   claim not @scene.supports().is_empty()

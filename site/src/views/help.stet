@@ -41,7 +41,8 @@ view Rules() {
   </Rule>
   <Rule title="It tips when the yellow balance point passes its last support.">
     "It rolls a quarter turn if there's room and its weight ends up lower, and knocks loose "
-    "boulders ahead of it. If it can't roll, it leans, and heaves itself level for the next wriggle."
+    "boulders ahead of it. If it can't roll, it leans, unless it's wedged, and heaves itself level "
+    "for the next wriggle."
   </Rule>
   <Rule title="Par is the fewest wriggles possible.">
     "Match it for three fronds, or come within {wriggles_to_spare} for two. Undo and hints are free."
