@@ -15,6 +15,9 @@ import ./words
 
 expect all.map(gully => gully.par()) == [3, 4, 4, 5, 6, 6, 8, 9, 9, 10, 12, 15]
 
+// Scores are saved by name, so two gullies with one name would share theirs.
+expect Set.of(all.map(gully => gully.name)).size == all.size
+
 test "no gully can be solved in fewer wriggles than its solution takes" {
   gully = all[each(0..all.size)]
   :route(shortest) = Search(gully.start.scene, gully.ferns).finish() else panic("there's no route")
