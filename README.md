@@ -5,8 +5,9 @@ balance, and tumble it down the ledges until it stands beside the ferns. There a
 
 Press an arrow beside a part, a button or a key: Q and W for the tail, A and S for the neck, and Z
 and X for the legs. Point at a wriggle to see where it would put the balance point. U undoes, R
-restarts and H gives a hint. The page tells you if you reach a dead end. The browser keeps your best
-scores and which gully is open, but a reload starts that gully again.
+restarts and H gives a hint. The page tells you if you reach a dead end. A wriggle that's pressed
+during a roll is ignored, and one during a swing, a fall or a lean cuts that short. The browser
+keeps your best scores and the gully that was last opened, but a reload starts that gully again.
 
 It's a page of HTML and SVG, written in Stet. Stet's pages are experimental, and this one has only
 been tried in Chromium. It needs Node 22.15 or later to build.
@@ -14,6 +15,24 @@ been tried in Chromium. It needs Node 22.15 or later to build.
     stet run --watch    # serves it, and prints its address
     stet prove --thorough && stet test --thorough --scripts
     stet release        # writes the site to site/dist
+
+## Open questions
+
+The spec doesn't settle these. The keys in brackets show each one, from the start of a gully.
+
+1. **Should an unfinished attempt be kept?** A reload or a visit to another gully loses its wriggles
+   and its Undo, with no warning. The page could save each gully's moves, and replay them.
+2. **Should an overbalanced animal always move?** The spec says that it tips and rolls. Here, one
+   that can't roll leans, and then heaves itself level at no cost, or it's wedged (The Brink: Q A).
+   It could slide off, but the gullies would have to be solved again.
+3. **Should every loose boulder that it meets be knocked?** One can hold up a lean (Two Stones: S),
+   and a roll rides over one that would run into the animal (Two Stones: S W X S). Knocking those
+   would change the puzzles too.
+4. **Should a boulder wait to be touched?** One can set off with the animal about a fifth of a
+   square away, when rock is about to lift it clear (Rockslide: Q S X S Q Q A X Q). Judging the blow
+   after that lift breaks Rockslide's solution.
+5. **Does "its body" mean the artwork, as well as its squares?** Only the squares are kept out of
+   rock and each other. The tips of some spikes and horns are drawn a little outside theirs.
 
 ## The rules
 
@@ -27,7 +46,8 @@ been tried in Chromium. It needs Node 22.15 or later to build.
   it can ride up over rock, and skid a square. Otherwise it leans until something catches it, and
   heaves itself level before its next wriggle. If it can't tip by even a degree, it's wedged, and
   stays level. Its balance is always measured while it's level.
-- A roll knocks the loose boulders that it strikes. They roll on and drop until they're stopped. A
+- A roll knocks the loose boulders that it strikes beyond the edge. They roll on and drop until
+  they're stopped. It treats one as rock if that's behind the edge, or would run into the animal. A
   swing or a lean doesn't move them.
 - It's home when it's upright on two straight legs, with something under each foot, and one foot
   level with the ferns and within two squares. Par earns three fronds, up to three more wriggles
@@ -41,8 +61,8 @@ that it doesn't panic. Every proof stops at the rules' answer, and none says wha
 - **It tips only when its center of weight lies beyond its outermost support,** toward that side,
   and about that support's top outer corner. That's measured by the exact weighted mean of its
   squares, with the weights above. If a swing leaves it held up and balanced, the wriggle ends
-  there. One that's at rest is held up, and is counted as leaning or wedged exactly when it's overbalanced.
-  The gauge's margin is negative in exactly those cases too, and names that side.
+  there. One that's at rest is held up, and is counted as leaning or wedged exactly when it's
+  overbalanced. The gauge's margin is negative in exactly those cases too, and names that side.
 - **Its squares never overlap each other, rock or a boulder:** at rest, at both stages of a swing,
   and at each square of a fall. No two of them change sides between stages, so no part has to pass
   through another. The rules' frames for a roll or a lean are at most 3° apart, and in each, every
@@ -57,10 +77,12 @@ that it doesn't panic. Every proof stops at the rules' answer, and none says wha
   never changes.
 - **A wriggle keeps every boulder, and moves only those that a roll strikes.** A knocked one goes a
   square at a time, down or onward, from where it lay to where it ends up, and never through rock or
-  another boulder. Finding which ones are struck is only tested.
+  another boulder. "Strikes" means that the roll's next frame would overlap it, if the animal didn't
+  ride up. So it isn't proved that the two touch. Finding which ones are struck is only tested.
 - **No gully can be made unless its solution gets the animal home,** as the rules above define that,
   with no move refused, by the same `wriggle` that the page calls. The replay itself is a check that
-  runs each time a gully is made, which is while the page is built.
+  runs each time a gully is made, which is while the page is built. That a solution doesn't get home
+  before its last move, where the page would stop it, is left to the test of par.
 - **The search behind the hints never gives a false answer.** A route that it gives leads home, and
   no shorter one does. If it reports a dead end, no series of wriggles leads home, however long.
   That the page shows the answer for the position that's on the screen is only tested.
@@ -89,8 +111,8 @@ rule, or has no solution that replays, fails the build.
   it's drawn, in every frame of swings, rolls, falls and a lean in three gullies. The filmed test
   checks the point that the page is given, in all twelve.
 - All else that the page shows, and its controls. Page tests read back the animal, the rock, the
-  boulders, the supports and the scores, and play every solution at the keyboard. No test hears the
-  sound.
+  boulders, the supports and the scores, and play every solution at the keyboard. In eight sizes of
+  window, each kind of caption has to stay off the picture. No test hears the sound.
 
 ## The code
 

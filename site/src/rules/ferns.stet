@@ -27,7 +27,7 @@ pub fn is_home(scene: Scene, ferns: Cell) -> Bool {
   is_standing(scene) and legs.any(leg => is_beside(scene.animal.tip(leg), ferns))
 }
 
-// Plays the moves just as the page would. None may be refused, and they have to end at the ferns.
+// Plays the moves by the page's rules. None may be refused, and they have to end at the ferns.
 pub fn solves(start: Scene, ferns: Cell, moves: [Move]) -> Bool {
   claim result == leads_home(moves, start, ferns)
 
