@@ -16,27 +16,10 @@ been tried in Chromium. It needs Node 22.15 or later to build.
     stet prove --thorough && stet test --thorough --scripts
     stet release        # writes the site to site/dist
 
-## Open questions
-
-The spec doesn't settle these. The keys in brackets show each one, from the start of a gully.
-
-1. **Should an unfinished attempt be kept?** A reload or a visit to another gully loses its wriggles
-   and its Undo, with no warning. The page could save each gully's moves, and replay them.
-2. **Should an overbalanced animal always move?** The spec says that it tips and rolls. Here, one
-   that can't roll leans, and then heaves itself level at no cost, or it's wedged (The Brink: Q A).
-   It could slide off, but the gullies would have to be solved again.
-3. **Should every loose boulder that it meets be knocked?** One can hold up a lean (Two Stones: S),
-   and a roll rides over one that would run into the animal (Two Stones: S W X S). Knocking those
-   would change the puzzles too.
-4. **Should a boulder wait to be touched?** One can set off with the animal about a fifth of a
-   square away, when rock is about to lift it clear (Rockslide: Q S X S Q Q A X Q). Judging the blow
-   after that lift breaks Rockslide's solution.
-5. **Does "its body" mean the artwork, as well as its squares?** Only the squares are kept out of
-   rock and each other. The tips of some spikes and horns are drawn a little outside theirs.
-
 ## The rules
 
-- The animal is 19 squares. The club weighs 9, the head 2 and each of the others 1.
+- The animal is 19 squares. The club weighs 9, the head 2 and each of the others 1. Its body means
+  those squares, so the tips of some spikes and horns are drawn a little outside it.
 - A wriggle moves one part to its next pose. A part that meets rock stays put, and shoves the body
   the other way. If there's no room for that, or another part is in the way, the wriggle is refused
   and isn't counted.
@@ -46,9 +29,14 @@ The spec doesn't settle these. The keys in brackets show each one, from the star
   it can ride up over rock, and skid a square. Otherwise it leans until something catches it, and
   heaves itself level before its next wriggle. If it can't tip by even a degree, it's wedged, and
   stays level. Its balance is always measured while it's level.
+- A roll is judged only at its frames, which are at most 3° apart. So it can slip past a corner that
+  it would have touched between two of them.
+- While it rests leaning or wedged, a red cross marks each rock square or boulder that one more
+  degree of tip would run into. The marks go when it moves, and never hide the balance point.
 - A roll knocks the loose boulders that it strikes beyond the edge. They roll on and drop until
   they're stopped. It treats one as rock if that's behind the edge, or would run into the animal. A
-  swing or a lean doesn't move them.
+  swing or a lean doesn't move them, so one can hold up a lean. The blow is judged before rock lifts
+  the animal, so a boulder can set off with it about a fifth of a square away.
 - It's home when it's upright on two straight legs, with something under each foot, and one foot
   level with the ferns and within two squares. Par earns three fronds, up to three more wriggles
   earns two, and any other arrival earns one.
