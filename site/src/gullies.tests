@@ -7,6 +7,7 @@ import ./drawing/point { Point }
 import ./rules/balance { passed_edge }
 import ./rules/ferns { is_home }
 import ./rules/grid { Cell, Side }
+import ./rules/gully { Flaw }
 import ./rules/pose { all_moves }
 import ./rules/search { Position, Search }
 import ./rules/staging { to_back, to_belly }
@@ -17,6 +18,13 @@ expect all.map(gully => gully.par()) == [3, 4, 4, 5, 6, 6, 8, 9, 9, 10, 12, 15]
 
 // Scores are saved by name, so two gullies with one name would share theirs.
 expect Set.of(all.map(gully => gully.name)).size == all.size
+
+test "a gully can't be made with a solution that goes on after it's home" {
+  brink = plans[0]
+  expect Gully(Plan { ..brink, solution: "t- t- t-" }).par() == 3
+  solution = each("t- t- t- n-", "t- t- t- t+ t-")
+  expect Gully(Plan { ..brink, solution }) fails Flaw.unsolved
+}
 
 test "no gully can be solved in fewer wriggles than its solution takes" {
   gully = all[each(0..all.size)]
