@@ -48,6 +48,11 @@ pub spec fn leads_home(moves: [Move], start: Scene, ferns: Cell) -> Bool {
   replayed(start, moves) is some(end) and stands_by(end, ferns)
 }
 
+// Play stops when it gets home, so a player can make these moves only if it isn't home before any.
+pub spec fn is_never_home_early(moves: [Move], start: Scene, ferns: Cell) -> Bool {
+  every count in 0..moves.size { not leads_home(moves[..count], start, ferns) }
+}
+
 // Where the moves leave it, or none if one of them is refused.
 pub spec fn replayed(start: Scene, moves: [Move]) -> Scene? {
   last = moves.last() else return start

@@ -1,5 +1,5 @@
 import ./animal { Animal, Placement }
-import ./ferns { leads_home, solves }
+import ./ferns { is_never_home_early, leads_home, solves }
 import ./grid { Cell, Side }
 import ./ground { Ground, cells_marked }
 import ./pose { Move, Part, Pose }
@@ -21,6 +21,8 @@ pub type Gully {
   // Each gully comes with a solution that has been replayed under the same rules.
   claim solves(@start.scene, @ferns, @solution)
   claim leads_home(@solution, @start.scene, @ferns)
+  // A player could finish it, since it first gets home on its last move.
+  claim is_never_home_early(@solution, @start.scene, @ferns)
   // It starts on its back, and level.
   claim @start.scene.animal.placement.turns == 2 and @start.lean is none
 
