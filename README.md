@@ -67,10 +67,9 @@ that it doesn't panic. Every proof stops at the rules' answer, and none says wha
   square at a time, down or onward, from where it lay to where it ends up, and never through rock or
   another boulder. "Strikes" means that the roll's next frame would overlap it, if the animal didn't
   ride up. So it isn't proved that the two touch. Finding which ones are struck is only tested.
-- **No gully can be made unless its solution gets the animal home,** as the rules above define that,
-  with no move refused, by the same `wriggle` that the page calls. The replay itself is a check that
-  runs each time a gully is made, which is while the page is built. That a solution doesn't get home
-  before its last move, where the page would stop it, is left to the test of par.
+- **No gully can be made unless its solution gets the animal home on its last move, and no sooner,**
+  as the rules above define that, with no move refused, by the same `wriggle` that the page calls.
+  The replay itself is a check that runs each time a gully is made, which is while the page is built.
 - **The search behind the hints never gives a false answer.** A route that it gives leads home, and
   no shorter one does. If it reports a dead end, no series of wriggles leads home, however long.
   That the page shows the answer for the position that's on the screen is only tested.

@@ -27,14 +27,17 @@ pub fn is_home(scene: Scene, ferns: Cell) -> Bool {
   is_standing(scene) and legs.any(leg => is_beside(scene.animal.tip(leg), ferns))
 }
 
-// Plays the moves by the page's rules. None may be refused, and they have to end at the ferns.
+// Plays the moves by the page's rules. None may be refused, and it has to get home on the last and
+// no sooner.
 pub fn solves(start: Scene, ferns: Cell, moves: [Move]) -> Bool {
-  claim result == leads_home(moves, start, ferns)
+  claim result == (leads_home(moves, start, ferns) and is_never_home_early(moves, start, ferns))
 
   var scene = start
   for played, move in moves {
     invariant replayed(start, moves[..played]) == scene
+    invariant every count in 0..played { not leads_home(moves[..count], start, ferns) }
 
+    if is_home(scene, ferns) { return false }
     proof a_refusal_is_final(start, moves, played + 1)
     outcome = wriggle(scene, move) catch _ { return false }
     scene = outcome.rest.scene
