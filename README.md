@@ -31,7 +31,7 @@ been tried in Chromium. It needs Node 22.15 or later to build.
   stays level. Its balance is always measured while it's level.
 - A roll is judged only at its frames, which are at most 3° apart. So it can slip past a corner that
   it would have touched between two of them.
-- While it rests leaning or wedged, a red cross marks each rock square or boulder that one more
+- While it rests leaning or wedged, a crossed box marks each rock square or boulder that one more
   degree of tip would run into. The marks go when it moves, and never hide the balance point.
 - A roll knocks the loose boulders that it strikes beyond the edge. They roll on and drop until
   they're stopped. It treats one as rock if that's behind the edge, or would run into the animal. A
@@ -67,6 +67,9 @@ that it doesn't panic. Every proof stops at the rules' answer, and none says wha
   square at a time, down or onward, from where it lay to where it ends up, and never through rock or
   another boulder. "Strikes" means that the roll's next frame would overlap it, if the animal didn't
   ride up. So it isn't proved that the two touch. Finding which ones are struck is only tested.
+- **What's marked is just the rock and the boulders that one more degree of tip would overlap,** by
+  the same separating-axis test. Nothing is marked while it's balanced, and something is for any
+  lean short of 89°. That this is one degree on from the tilt that's drawn is only tested.
 - **No gully can be made unless its solution gets the animal home on its last move, and no sooner,**
   as the rules above define that, with no move refused, by the same `wriggle` that the page calls.
   The replay itself is a check that runs each time a gully is made, which is while the page is built.
@@ -98,7 +101,7 @@ rule, or has no solution that replays, fails the build.
   it's drawn, in every frame of swings, rolls, falls and a lean in three gullies. The filmed test
   checks the point that the page is given, in all twelve.
 - All else that the page shows, and its controls. Page tests read back the animal, the rock, the
-  boulders, the supports and the scores, and play every solution at the keyboard. In eight sizes of
+  boulders, the supports, the marks and the scores, and play every solution at the keyboard. In eight sizes of
   window, each kind of caption has to stay off the picture. No test hears the sound.
 
 ## The code

@@ -11,6 +11,7 @@ import ./rules/gully { Flaw }
 import ./rules/pose { all_moves }
 import ./rules/search { Position, Search }
 import ./rules/staging { to_back, to_belly }
+import ./rules/tilt { Tilt }
 import ./rules/wriggle { Outcome, Rest, wriggle }
 import ./words
 
@@ -56,6 +57,37 @@ test "it's said to lean just when it's drawn at an angle" {
     is_level = Shot(outcome.rest).figure.degrees == Figure(outcome.rest.scene.animal).degrees
     expect said.contains("leans") == not is_level
   })
+}
+
+test "what's marked is what the animal, as it's drawn, would run into with one more degree" {
+  set_time_limit(120s)
+  try_every_wriggle(all[each(0..all.size)], (_, outcome) => {
+    (marked, ground) = (outcome.rest.obstacles(), outcome.rest.scene.ground)
+    expect marked.is_empty() == (outcome.rest.lean is none)
+    tip = outcome.rest.lean else return
+    drawn = tip.tilt_after(tip.frames.size)
+    further = Tilt { ..drawn, degrees: drawn.degrees + tip.edge.side.sign }
+    figure = Figure(tip.scene.animal).tilted(further)
+    for cell in marked {
+      expect ground.is_solid(cell) and depth_in(cell, figure) > -hairline
+    }
+
+    for x in tip.edge.corner.x - 10..tip.edge.corner.x + 10 {
+      for y in tip.edge.corner.y - 10..tip.edge.corner.y + 10 {
+        cell = Cell(x, y)
+        if ground.is_solid(cell) and not marked.has(cell) {
+          expect depth_in(cell, figure) < hairline
+        }
+      }
+    }
+  })
+}
+
+fn depth_in(cell: Cell, figure: Figure) -> F64 {
+  axis = Point(1.0, 0.0).turned(figure.degrees)
+  depths =
+    figure.squares.map(((own, _)) => overlap(axis, Point.middle_of(cell) - figure.locate(own)))
+  depths.max() else panic("it has no squares")
 }
 
 test "between the rules' frames, nothing passes through anything else, and nothing jumps" {

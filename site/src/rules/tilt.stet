@@ -77,6 +77,41 @@ pub fn Tilt.fits(self, animal: Animal, ground: Ground) -> Bool {
   animal.squares.all(square => @carry(square.cell).is_clear_of(ground))
 }
 
+// The rock and the boulders that the tilted animal overlaps.
+pub fn Tilt.obstacles(self, animal: Animal, ground: Ground) -> Set<Cell> {
+  claim every cell: Cell { result.has(cell) == runs_into(self, animal, ground, cell) }
+
+  Set.of(animal.squares.flat_map(square => @carry(square.cell).obstacles(ground)))
+}
+
+fn TiltedSquare.obstacles(self, ground: Ground) -> List<Cell> {
+  claim every cell: Cell { result.has(cell) == is_clash(self, cell, ground) }
+
+  var cells = List<Cell>()
+  spread = @cos.abs() + @sin.abs()
+  for x in (@x - spread).floor_div(whole)..=(@x + spread).floor_div(whole) {
+    invariant every cell: Cell {
+      cells.has(cell) == (cell.x < x and is_clash(self, cell, ground))
+    }
+
+    for y in (@y - spread).floor_div(whole)..=(@y + spread).floor_div(whole) {
+      invariant every cell: Cell {
+        is_passed = cell.x < x or (cell.x == x and cell.y < y)
+        cells.has(cell) == (is_passed and is_clash(self, cell, ground))
+      }
+
+      if ground.is_solid(Cell(x, y)) and @overlaps(Cell(x, y)) { cells.push(Cell(x, y)) }
+    }
+  }
+
+  cells
+}
+
+// The cell is rock or a boulder, and one of the tilted animal's squares overlaps it.
+pub spec fn runs_into(tilt: Tilt, animal: Animal, ground: Ground, cell: Cell) -> Bool {
+  any square in animal.squares { is_clash(tilt.carry(square.cell), cell, ground) }
+}
+
 // None of the tilted animal's squares overlaps rock or a boulder, anywhere on the grid.
 pub spec fn is_clear(tilt: Tilt, animal: Animal, ground: Ground) -> Bool {
   every square in animal.squares { overlaps_nothing(tilt.carry(square.cell), ground) }

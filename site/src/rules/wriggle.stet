@@ -1,8 +1,10 @@
 // One whole move: a part swings, and then the animal falls and rolls until it comes to rest.
 import ./balance { is_overbalanced }
+import ./grid { Cell }
 import ./pose { Move }
 import ./scene { Scene, place }
 import ./swing { Refusal, Swing, is_swung, swing }
+import ./tilt { Tilt, runs_into }
 import ./tipping { Tip, weigh }
 
 pub type Step = swing(Swing) | fall(from: Scene, to: Scene) | roll(tip: Tip, landed: Scene)
@@ -15,6 +17,27 @@ pub type Rest { pub readonly scene: Scene, pub readonly lean: Tip? }
   claim (@lean is none) == not (is_overbalanced(@scene, :left) or is_overbalanced(@scene, :right))
   claim if @lean is some(tip) { tip.scene == @scene }
   claim if @lean is some(tip) { tip.is_a_lean() }
+
+// The rock and the boulders that one more degree of tip would run into.
+pub fn Rest.obstacles(self) -> Set<Cell> {
+  claim if @lean is some(tip) {
+    further = Tilt { pivot: tip.edge.corner, degrees: (tip.frames.size + 1) * tip.edge.side.sign }
+    every cell: Cell {
+      result.has(cell) == runs_into(further, @scene.animal, @scene.ground, cell)
+    }
+  }
+
+  // Nothing stops an animal that's balanced, and something stops any lean short of 89 degrees.
+  claim if @lean is some(tip) {
+    tip.frames.size >= 89 or not result.is_empty()
+  } else {
+    result.is_empty()
+  }
+
+  tip = @lean else return Set<Cell>()
+  tilt = Tilt { pivot: tip.edge.corner, degrees: tip.edge.side.outward(tip.frames.size + 1) }
+  tilt.obstacles(@scene.animal, @scene.ground)
+}
 
 pub data Outcome { steps: List<Step>, rest: Rest }
 

@@ -44,6 +44,10 @@ view Rules() {
     "boulders ahead of it. If it can't roll, it leans, unless it's wedged, and heaves itself level "
     "for the next wriggle."
   </Rule>
+  <Rule title="Crossed boxes show what stops it.">
+    "While it leans or is wedged, they mark each rock square or boulder that it would run into if "
+    "it tipped any further."
+  </Rule>
   <Rule title="Par is the fewest wriggles possible.">
     "Match it for three fronds, or come within {wriggles_to_spare} for two. Undo and hints are free."
   </Rule>

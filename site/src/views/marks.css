@@ -2,7 +2,7 @@
 .disc { fill: #ffe14d; stroke: var(--ink); stroke-width: 0.05; }
 .quarters { fill: var(--ink); }
 
-.footing, .forecast {
+.footing, .forecast, .obstacle {
   --verdict: var(--steady);
   stroke-linecap: round;
   stroke-linejoin: round;
@@ -18,6 +18,9 @@
 
 .forecast .plumb { stroke-dasharray: 0.08 0.14; }
 .forecast rect { fill: #fff8; stroke: var(--ink); stroke-width: 0.04; stroke-dasharray: 0.12; }
+
+.obstacle .border { stroke-width: 0.13; }
+.box, .cross { fill: none; stroke: var(--ink); stroke-width: 0.07; }
 
 .squares rect { fill: #fffaf080; stroke: var(--ink); stroke-width: 0.025; }
 .squares text { fill: var(--ink); font-size: 10px; text-anchor: middle; dominant-baseline: central; }

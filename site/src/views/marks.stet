@@ -2,6 +2,7 @@
 import ../drawing/figure { Figure }
 import ../drawing/point { Point }
 import ../rules/balance { outermost_edge, passed_edge }
+import ../rules/grid { Cell }
 import ../rules/scene { Scene }
 import ../rules/wriggle { Rest }
 
@@ -36,6 +37,20 @@ pub view Footing(scene: Scene, center: Point) {
 view Line(path: Str, ...path) {
   <path class="border" d={path}/>
   <path d={path} .../>
+}
+
+// A rock square or a boulder that stops it from tipping further. The picture may show only a strip
+// of the wall at each side of the gully, so a cross there is drawn small, in that strip.
+pub view Obstacle(cell: Cell, gully_width: Int) {
+  inward = if cell.x < 0 { 0.3 } else if cell.x >= gully_width { -0.3 } else { 0.0 }
+
+  <g class="obstacle" transform="translate({cell.x} {cell.y})">
+    // The box still shows if an arrow lies on the cross.
+    <Line class="box" path="M.05 .05h.9v.9h-.9Z"/>
+    <g transform="translate({0.5 + inward} .5) scale({1.0 - 1.5 * inward.abs()})">
+      <Line class="cross" path="M-.2-.2l.4 .4m0-.4l-.4 .4"/>
+    </g>
+  </g>
 }
 
 // Where a wriggle would put the squares that move, and the balance point, before any tumble.

@@ -2,7 +2,7 @@
 import ./dinosaur { Dinosaur, Mood }
 import ./effects { Dust, FlyingLeaves }
 import ./landscape { Boulder, Ferns, Moss, Rock, Sky }
-import ./marks { BalancePoint, Footing, Forecast, Squares }
+import ./marks { BalancePoint, Footing, Forecast, Obstacle, Squares }
 import ./pad { Handles }
 import ../drawing/point { Point }
 import ../game
@@ -42,6 +42,11 @@ view Action() {
   center = shot.figure.locate(shot.figure.center)
 
   for i, boulder in shot.boulders key i { <Boulder middle={boulder}/> }
+  if not projector.is_running {
+    for cell in game.rest.obstacles() key (cell.x, cell.y) {
+      <Obstacle cell={cell} gully_width={shot.scene.ground.width}/>
+    }
+  }
   <Dinosaur figure={shot.figure} mood={mood(shot.is_tumbling, game.has_arrived)}/>
   if settings.shows_squares { <Squares figure={shot.figure}/> }
   if not shot.is_tumbling { <Footing scene={shot.scene} center={center}/> }
