@@ -93,6 +93,7 @@ rule, or has no solution that replays, fails the build.
   hop, all its squares end just where it lands, and no boulder is left in the air.
 - That par is the fewest wriggles possible, by a search of each gully. The search is also compared
   with a plain chart of the twelve gullies, from every position that can be reached.
+- That each gully's opening advice is true of its solution.
 - The animation as a whole. A test films every wriggle from every position that can be reached, and
   looks every 7 ms. No two of the animal's squares may overlap, and none may be in rock or a boulder
   by more than rounding, which is a two-hundredth of a square. Nothing may jump, and no boulder may

@@ -34,8 +34,8 @@ fn is_true_of(advice: Str, gully: Gully, outcomes: [Outcome]) -> Bool {
     "A part that presses on rock stays where it is, and shoves the body the other way." =>
       steps.any(step => step is :swing(swung) and origin(swung.to) != origin(swung.from))
     "Half a turn won't get it there. Go round again." => rolls.sum() >= 6
-    "The ferns are a long way down, and one foot will need something to stand on." =>
-      gully.ferns.y - origin(start).y > 10 and has_a_foot_on_a_boulder(end)
+    "The ferns are a long way down. Knock the boulder ahead, and land astride it." =>
+      gully.ferns.y - origin(start).y > 10 and is_knocked and is_astride_a_boulder(end)
     "There isn't much height to spend here. It never rolls uphill, but it can jack itself up." =>
       steps.any(step => step is :swing(swung) and origin(swung.to).y < origin(swung.from).y)
     "Each ledge decides how it meets the next." => rolls.count(count => count > 0) > 2
@@ -52,6 +52,13 @@ fn origin(scene: Scene) -> Cell { scene.animal.placement.origin }
 
 fn lies_on_a_boulder(scene: Scene) -> Bool {
   scene.supports().any(cell => scene.ground.boulders.has(cell))
+}
+
+fn is_astride_a_boulder(scene: Scene) -> Bool {
+  (hind, front) = (scene.animal.tip(:hind_leg), scene.animal.tip(:front_leg))
+  scene.ground.boulders.any(
+    it => it.y == hind.y and min(hind.x, front.x) < it.x < max(hind.x, front.x)
+  )
 }
 
 fn replay(gully: Gully) -> List<Outcome> {

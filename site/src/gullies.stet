@@ -138,7 +138,7 @@ const plans: List<Plan> = [
   },
   Plan {
     name: "Stepping Stone",
-    advice: "The ferns are a long way down, and one foot will need something to stand on.",
+    advice: "The ferns are a long way down. Knock the boulder ahead, and land astride it.",
     facing: :left,
     pose: Pose { tail: 8, neck: 0 },
     solution: "t- n+ n+ n- f- n- t+ f+",
