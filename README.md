@@ -40,6 +40,8 @@ been tried in Chromium. It needs Node 22.15 or later to build.
 - It's home when it's upright on two straight legs, with something under each foot, and one foot
   level with the ferns and within two squares. Par earns three fronds, up to three more wriggles
   earns two, and any other arrival earns one.
+- If all that's missing is something under a foot, the caption names that foot, or both. That takes
+  the place of the opening advice only, so a lean, a hint, a dead end or a refusal comes first.
 
 ## What's proved
 
@@ -73,6 +75,8 @@ that it doesn't panic. Every proof stops at the rules' answer, and none says wha
 - **No gully can be made unless its solution gets the animal home on its last move, and no sooner,**
   as the rules above define that, with no move refused, by the same `wriggle` that the page calls.
   The replay itself is a check that runs each time a gully is made, which is while the page is built.
+- A foot is found to be missing its footing just when it has nothing under it, and all else about
+  being home holds. The caption's words for that are only tested.
 - **The search behind the hints never gives a false answer.** A route that it gives leads home, and
   no shorter one does. If it reports a dead end, no series of wriggles leads home, however long.
   That the page shows the answer for the position that's on the screen is only tested.

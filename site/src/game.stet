@@ -30,6 +30,12 @@ pub live is_home = ferns.is_home(@rest.scene, @gully.ferns)
 pub live has_arrived = @is_home and not projector.is_running
 pub live lean = if projector.is_rolling { none } else { @rest.lean }
 
+pub live missing_footing = if projector.is_rolling {
+  []
+} else {
+  ferns.missing_footing(@rest.scene, @gully.ferns)
+}
+
 pub live next_index = if @gully_index + 1 < gullies.all.size {
   some(@gully_index + 1)
 } else {

@@ -22,6 +22,7 @@ test "in any window, each kind of caption can be read in full, and leaves the pi
     (1, "z", "The tail is in the way"),
     (12, "h", "Swing the tail"),
     (10, "w s z q", "Its weight is past"),
+    (6, "w s a s a z x x z z z x", "Nearly home"),
     (4, "w z w q q q q z x", "It's stuck!"),
     (1, "q q q", "On its feet"),
   )

@@ -47,6 +47,19 @@ pub fn describe_lean(lean: Tip) -> Text {
   "Its weight is past the edge, but it can't roll from here, so it leans."
 }
 
+// It's none if no foot is missing its footing.
+pub fn describe_footing(legs: [Part]) -> Text? {
+  if legs.is_empty() { return none }
+  feet = legs.map(leg => "the {part_name(leg).replace("leg", "foot")}").join(" and ")
+  lack = if legs.size == 1 { "has nothing under it" } else { "have nothing under them" }
+  "Nearly home, but {feet} {lack}."
+}
+
+expect describe_footing([:hind_leg]) == "Nearly home, but the hind foot has nothing under it."
+
+expect describe_footing([:hind_leg, :front_leg])
+  == "Nearly home, but the hind foot and the front foot have nothing under them."
+
 pub fn praise(wriggles: Int, par: Int) -> Text {
   verdict = if wriggles <= par { "Nobody can do it in fewer." } else { "It can be done in {par}." }
   "On its feet in {wriggles} wriggles! {verdict}"

@@ -1,4 +1,5 @@
 // What counts as winning.
+import ./animal { Animal }
 import ./grid { Cell }
 import ./pose { Move, Part }
 import ./scene { Scene }
@@ -11,10 +12,15 @@ const legs = [Part.hind_leg, Part.front_leg]
 
 // It's upright, with both legs straight and something under each foot.
 pub fn is_standing(scene: Scene) -> Bool {
-  animal = scene.animal
-  animal.placement.turns == 0
-    and legs.all(leg => animal.pose.stage(leg) == leg.last_stage)
-    and legs.all(leg => scene.ground.is_solid(animal.tip(leg).below()))
+  is_poised(scene.animal) and legs.all(leg => has_footing(scene, leg))
+}
+
+fn is_poised(animal: Animal) -> Bool {
+  animal.placement.turns == 0 and legs.all(leg => animal.pose.stage(leg) == leg.last_stage)
+}
+
+fn has_footing(scene: Scene, leg: Part) -> Bool {
+  scene.ground.is_solid(scene.animal.tip(leg).below())
 }
 
 pub fn is_beside(cell: Cell, ferns: Cell) -> Bool {
@@ -25,6 +31,21 @@ pub fn is_home(scene: Scene, ferns: Cell) -> Bool {
   claim result == stands_by(scene, ferns)
 
   is_standing(scene) and legs.any(leg => is_beside(scene.animal.tip(leg), ferns))
+}
+
+// The legs whose feet have nothing under them, if that's all that keeps it from being home.
+pub fn missing_footing(scene: Scene, ferns: Cell) -> List<Part> {
+  claim every part: Part {
+    foot = scene.animal.squares[if part == :hind_leg { 17 } else { 18 }].cell
+    result.has(part)
+      == ((part == :hind_leg or part == :front_leg)
+        and is_poised_by(scene.animal, ferns)
+        and not scene.ground.is_solid(foot.below()))
+  }
+
+  animal = scene.animal
+  if not (is_poised(animal) and legs.any(leg => is_beside(animal.tip(leg), ferns))) { return [] }
+  legs.filter(leg => not has_footing(scene, leg))
 }
 
 // Plays the moves by the page's rules. None may be refused, and it has to get home on the last and
@@ -62,16 +83,20 @@ pub spec fn replayed(start: Scene, moves: [Move]) -> Scene? {
   scene_after(try replayed(start, moves[..moves.size - 1]), last)
 }
 
-// It's upright on two straight legs, with something under each foot, and one foot is level with the
-// ferns and within two squares.
+// It's poised by the ferns, with something under each foot.
 pub spec fn stands_by(scene: Scene, ferns: Cell) -> Bool {
-  animal = scene.animal
+  (hind, front) = (scene.animal.squares[17].cell, scene.animal.squares[18].cell)
+  is_poised_by(scene.animal, ferns)
+    and scene.ground.is_solid(hind.below())
+    and scene.ground.is_solid(front.below())
+}
+
+// It's upright on two straight legs, and one foot is level with the ferns and within two squares.
+spec fn is_poised_by(animal: Animal, ferns: Cell) -> Bool {
   (hind, front) = (animal.squares[17].cell, animal.squares[18].cell)
   animal.placement.turns == 0
     and animal.pose.hind_leg == 2
     and animal.pose.front_leg == 2
-    and scene.ground.is_solid(hind.below())
-    and scene.ground.is_solid(front.below())
     and hind.y == ferns.y
     and (-2 <= hind.x - ferns.x <= 2 or -2 <= front.x - ferns.x <= 2)
 }

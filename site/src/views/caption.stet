@@ -28,5 +28,5 @@ fn commentary() -> Text {
   if scout.is_stuck { return words.stuck }
   if scout.is_asked { return words.hint(scout.finding) }
   if game.lean is some(lean) { return words.describe_lean(lean) }
-  game.gully.advice
+  words.describe_footing(game.missing_footing) else game.gully.advice
 }
