@@ -9,12 +9,21 @@ restarts and H gives a hint. The page tells you if you reach a dead end. A wrigg
 during a roll is ignored, and one during a swing, a fall or a lean cuts that short. The browser
 keeps your best scores and the gully that was last opened, but a reload starts that gully again.
 
+A key that types a Latin letter goes by that letter. One that types a letter of another alphabet, or
+one of its vowel marks, acts as the key in its place on a US keyboard.
+
 It's a page of HTML and SVG, written in Stet. Stet's pages are experimental, and this one has only
 been tried in Chromium. It needs Node 22.15 or later to build.
 
     stet run --watch    # serves it, and prints its address
     stet prove --thorough && stet test --thorough --scripts
     stet release        # writes the site to site/dist
+
+## Open questions
+
+1. **Should a key that types a sign go by its place too?** On a Greek keyboard the key in Q's place
+   types `;`, and on a Hebrew one Q and W type `/` and `'`. Those aren't letters, so they do nothing,
+   and the tail needs its buttons there.
 
 ## The rules
 
@@ -108,6 +117,7 @@ rule, or has no solution that replays, fails the build.
 - All else that the page shows, and its controls. Page tests read back the animal, the rock, the
   boulders, the supports, the marks and the scores, and play every solution at the keyboard. In eight sizes of
   window, each kind of caption has to stay off the picture. No test hears the sound.
+- Other keyboards. test/keyboards.py plays every key in Chromium, in several layouts.
 
 ## The code
 

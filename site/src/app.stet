@@ -21,7 +21,8 @@ live hour = Hour.all[game.gully_index * Hour.all.size / gullies.all.size]
 // A key that's held down would otherwise run up the count.
 fn hear_key(event: KeyEvent) {
   if event.repeat { return }
-  if @listener.press(event, commands.all) is some(order) { commands.carry_out(order) }
+  order = @listener.press(commands.in_latin(event), commands.all) else return
+  commands.carry_out(order)
 }
 
 view Page() {

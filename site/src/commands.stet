@@ -1,4 +1,5 @@
 // The keyboard.
+import unicode
 import widgets/shortcuts { Command }
 import ./controls { Control }
 import ./game
@@ -19,6 +20,22 @@ pub live all = Control.all.map(control => wriggle_command(control)) + others
 fn wriggle_command(control: Control) -> Command<Order> {
   label = words.describe(control.move(game.rest.scene.animal.pose))
   Command { id: Order.wriggle(control), label, keys: control.keys }
+}
+
+// A key that types a letter of another alphabet acts as the key in its place on a US keyboard.
+pub fn in_latin(event: KeyEvent) -> KeyEvent {
+  place = event.code.strip_prefix("Key") else return event
+  for letter in event.key.chars {
+    if not is_of_another_alphabet(letter) { return event }
+  }
+
+  KeyEvent { ..event, key: place.lower_ascii() }
+}
+
+// Some alphabets, such as Thai, write their vowels as marks, which have keys of their own.
+fn is_of_another_alphabet(letter: Char) -> Bool {
+  is_mark = unicode.category(letter) is :nonspacing_mark | :spacing_mark
+  (unicode.is_letter(letter) or is_mark) and unicode.script(letter) != :latin
 }
 
 pub fn carry_out(order: Order) {
