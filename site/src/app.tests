@@ -1,5 +1,5 @@
-import test_tabs { BrowserTab, css, open_tab, wait }
-import ./reading { open_gully, open_muted, play, text_of, transform_of }
+import test_tabs { css, open_tab, wait }
+import ./reading { has_boulders, open_gully, open_muted, play, text_of, transform_of }
 
 with test_tabs
 
@@ -129,13 +129,6 @@ test "each boulder is drawn on its own square, before and after it's knocked" {
   // The first drops into the pit below its ledge.
   play(tab, "q s x s q")
   expect has_boulders(tab, ["12.500 16.500", "17.500 13.500", "19.500 15.500"])
-}
-
-fn has_boulders(tab: BrowserTab, middles: [Str]) -> Bool {
-  tab.count(css(".boulder")) == middles.size
-    and middles.all(
-      middle => tab.count(css(`.boulder[transform="translate(` + middle + `)"]`)) == 1
-    )
 }
 
 test "the rock is drawn as high as the map has it in each column" {

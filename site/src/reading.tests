@@ -11,9 +11,13 @@ pub fn open_muted() -> BrowserTab {
 // The first gully is number 1.
 pub fn open_gully(number: Int) -> BrowserTab {
   tab = open_muted()
+  choose(tab, number)
+  tab
+}
+
+pub fn choose(tab: BrowserTab, number: Int) {
   tab.click("Gullies")
   tab.click(css("li:nth-child({number}) button"))
-  tab
 }
 
 // Presses each key, and lets the animal come to rest after it.
@@ -28,4 +32,11 @@ pub fn text_of(tab: BrowserTab, selector: Str) -> Text { tab.texts(css(selector)
 
 pub fn transform_of(tab: BrowserTab, selector: Str) -> Text? {
   tab.attribute(css(selector), "transform")
+}
+
+pub fn has_boulders(tab: BrowserTab, middles: [Str]) -> Bool {
+  tab.count(css(".boulder")) == middles.size
+    and middles.all(
+      middle => tab.count(css(`.boulder[transform="translate(` + middle + `)"]`)) == 1
+    )
 }
