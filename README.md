@@ -130,6 +130,6 @@ rule, or has no solution that replays, fails the build.
 | game, projector, scout, records, settings | The state: play, animation, hints and what's saved |
 | views/ | The markup, each file with its own styles |
 
-It uses Stet's look, icons, dialog, shortcuts and undo. It leaves out toasts, since a message here
-belongs to a position and has to stay for as long as that does, and tooltips, since pointing at a
-control already shows its effect in the picture.
+It uses Stet's look, icons, dialog and shortcuts. It leaves out toasts, since a message here belongs
+to a position and has to stay for as long as that does, and tooltips, since pointing at a control
+already shows its effect in the picture. It leaves out undo, whose steps can't be read out to save.

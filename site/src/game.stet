@@ -1,21 +1,17 @@
 // The state of play.
-import extra/undo
 import ./controls { Control }
 import ./gullies
 import ./projector
 import ./records
+import ./rules/attempt { Attempt }
 import ./rules/ferns
 import ./rules/scene { Scene }
 import ./rules/swing { swing }
-import ./rules/wriggle { Rest, wriggle }
 import ./sound
 import ./words
 
-data Turn { rest: Rest, wriggles: Int = 0 }
-
 pub var gully_index = records.last_opened
-var turn = Turn { rest: gullies.all[@gully_index].start }
-var history = undo.History<Turn>.new()
+var attempt = Attempt(gullies.all[@gully_index])
 
 // Why the latest move was refused, if it was.
 pub var excuse: Text? = none
@@ -24,9 +20,9 @@ pub var excuse: Text? = none
 var considered: Control? = none
 
 pub live gully = gullies.all[@gully_index]
-pub live rest = @turn.rest
-pub live wriggles = @turn.wriggles
-pub live is_home = ferns.is_home(@rest.scene, @gully.ferns)
+pub live rest = @attempt.now().rest
+pub live wriggles = @attempt.now().wriggles
+pub live is_home = @attempt.is_home()
 pub live has_arrived = @is_home and not projector.is_running
 pub live lean = if projector.is_rolling { none } else { @rest.lean }
 
@@ -42,7 +38,7 @@ pub live next_index = if @gully_index + 1 < gullies.all.size {
   records.first_unsolved
 }
 
-pub live can_undo = @history.can_undo()
+pub live can_undo = not @attempt.deeds.is_empty()
 
 pub live forecast = if @is_home or projector.is_running {
   none
@@ -67,43 +63,37 @@ pub fn consider(control: Control?) { @considered = control }
 // A press can cut a plain swing short. During a roll, nobody can know what it would do.
 pub fn press(control: Control) {
   if @is_home or projector.is_rolling { return }
-  outcome = wriggle(@rest.scene, control.move(@rest.scene.animal.pose)) catch refusal {
+  before = @rest
+  outcome = @attempt.wriggle(control.move(before.scene.animal.pose)) catch refusal {
     @excuse = words.excuse(control.part, refusal)
     return
   }
 
-  projector.play(@rest, outcome)
-  go_on_to(Turn { rest: outcome.rest, wriggles: @wriggles + 1 })
+  projector.play(before, outcome)
+  begin_turn()
   if @is_home { records.note_arrival(@gully.name, @wriggles) }
 }
 
 pub fn take_back() {
-  @history.undo(edit @turn)
+  _ = @attempt.take_back()
   projector.cut_to(@rest)
   begin_turn()
 }
 
 // This can be undone too.
 pub fn restart() {
-  if @wriggles == 0 { return }
-  go_on_to(Turn { rest: @gully.start })
+  if not @attempt.add(:restart) { return }
   projector.cut_to(@rest)
+  begin_turn()
 }
 
 // Choosing the gully that's being played doesn't throw away the wriggles so far.
 pub fn open(index: Int) {
   if index == @gully_index and not @is_home { return }
   @gully_index = index
-  @turn = Turn { rest: @gully.start }
-  @history.clear()
+  @attempt = Attempt(@gully)
   projector.cut_to(@rest)
   records.note_opening(@gully.name)
-  begin_turn()
-}
-
-fn go_on_to(take next: Turn) {
-  @history.record(@turn)
-  @turn = next
   begin_turn()
 }
 

@@ -5,6 +5,7 @@
 //    0   C  t  t  #  #  #  #  n  H
 //    1            #  #  #  #
 //    2            f        f
+import json { Json }
 import ./grid { Cell }
 
 // A part swings through stages, from 0 (nearest the back) to its last (nearest the belly). Its tip
@@ -23,6 +24,7 @@ pub table Way | sign: Int {
 
 // One wriggle, which swings a part to its next pose.
 pub data Move { part: Part, way: Way }
+pub Move is Json
 
 pub const all_moves = Part.all.flat_map(part => Way.all.map(way => Move { part, way }))
 
