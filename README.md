@@ -7,7 +7,7 @@ Press an arrow beside a part, a button or a key: Q and W for the tail, A and S f
 and X for the legs. Point at a wriggle to see where it would put the balance point. U undoes, R
 restarts and H gives a hint. The page tells you if you reach a dead end. A wriggle that's pressed
 during a roll is ignored, and one during a swing, a fall or a lean cuts that short. The browser
-keeps your best scores and the gully that was last opened, but a reload starts that gully again.
+keeps your best scores, the gully that was last opened, and your attempt at each gully.
 
 A key that types a Latin letter goes by that letter. One that types a letter of another alphabet, or
 one of its vowel marks, acts as the key in its place on a US keyboard.
@@ -52,6 +52,20 @@ been tried in Chromium. It needs Node 22.15 or later to build.
 - If all that's missing is something under a foot, the caption names that foot, or both. That takes
   the place of the opening advice only, so a lean, a hint, a dead end or a refusal comes first.
 
+## What's kept
+
+- Each gully keeps its own attempt: the position, the boulders, the count and every step of Undo,
+  including a Restart. It comes back at rest, with no replay or sound. A wriggle that was still
+  tumbling counts.
+- A gully that was left at home opens afresh. Undoing the arrival, or restarting from it, makes the
+  attempt unfinished again.
+- In one gully, the attempt that any tab changed last is the one that's kept. A tab takes it up only
+  on a reload or on opening that gully, and choosing the gully that it's playing changes nothing.
+- What's saved is the wriggles and Restarts, which are played again by the rules. An attempt that
+  can't be read or played is dropped, and its gully starts afresh. Nothing else is touched.
+- If the browser can't save an attempt, play goes on, and it lasts until the page is closed or
+  reloaded. What was saved of it before is removed, so an earlier state never comes back.
+
 ## What's proved
 
 These hold in any gully, for calls that return. Nothing proves that a wriggle or a search ends, or
@@ -89,6 +103,12 @@ that it doesn't panic. Every proof stops at the rules' answer, and none says wha
 - **The search behind the hints never gives a false answer.** A route that it gives leads home, and
   no shorter one does. If it reports a dead end, no series of wriggles leads home, however long.
   That the page shows the answer for the position that's on the screen is only tested.
+- **An unfinished attempt's saved text reads back as just that attempt,** with every step of Undo,
+  and one that's home reads back as a fresh one. Whatever text it came from, each step of an attempt
+  is a position that the rules reach from the gully's start, in the wriggles that it counts, without
+  getting home on the way. When the page saves that text, and which it reads, are only tested.
+- Keeping an attempt writes only that gully's own key, and bringing one back writes nothing. The
+  page records an arrival only in the code that handles a press of a wriggle.
 - Recording a score never loses a best one, makes it worse, or changes another gully's.
 
 ## What's checked at run time
@@ -117,6 +137,8 @@ rule, or has no solution that replays, fails the build.
 - All else that the page shows, and its controls. Page tests read back the animal, the rock, the
   boulders, the supports, the marks and the scores, and play every solution at the keyboard. In eight sizes of
   window, each kind of caption has to stay off the picture. No test hears the sound.
+- That attempts are kept across reloads, gullies and tabs. Two tabs play at random, and are compared
+  with a plain account of what each should show. Others try spoiled text and full storage.
 - Other keyboards. test/keyboards.py plays every key in Chromium, in several layouts.
 
 ## The code
@@ -127,7 +149,8 @@ rule, or has no solution that replays, fails the build.
 | rules/proofs/ | Why the search's answers are true |
 | gullies.stet | The maps and their solutions |
 | drawing/ | Turns the rules' scenes into shapes and timed frames |
-| game, projector, scout, records, settings | The state: play, animation, hints and what's saved |
+| game, projector, scout | The state: play, animation and hints |
+| attempts, records, settings | What the browser keeps |
 | views/ | The markup, each file with its own styles |
 
 It uses Stet's look, icons, dialog and shortcuts. It leaves out toasts, since a message here belongs

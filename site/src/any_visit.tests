@@ -1,5 +1,6 @@
 // Two tabs play, reload and change gullies at random. They're compared with a plain account of what
 // each should show, which keeps whole positions, and never replays anything.
+import random
 import test_tabs { BrowserTab, css, open_tab, wait }
 import ./controls { Control }
 import ./drawing/film { Shot }
@@ -10,12 +11,9 @@ import ./rules/wriggle { Rest, wriggle }
 
 with test_tabs
 
-type TabIndex = Int where 0 <= it <= 1
-type GullyIndex = Int where 0 <= it <= 1
-
-// `onward` is the next move of the gully's solution, so that some runs get home.
-type Act = press(Control) | onward | undo | restart | reload | open(GullyIndex)
-type Acts = List<(TabIndex, Act)> where 8 <= it.size <= 16
+// An act is paired with its tab's index. `onward` is the next move of the gully's solution, so that
+// some runs get home.
+type Act = press(Control) | onward | undo | restart | reload | open(Int)
 
 // Each rest that Undo can go back to, with its count, and then the one that's shown.
 type Trail = List<(Rest, Int)>
@@ -23,15 +21,25 @@ type Trail = List<(Rest, Int)>
 data Visit { gully: Int, trail: Trail }
 data Model { visits: List<Visit>, kept: List<Trail>, best: List<Int?>, last_opened: Int = 0 }
 
-test "whatever two tabs do, each shows the attempt that it should" (acts: Acts) {
+test "whatever two tabs do, each shows the attempt that it should" {
   set_time_limit(300s)
+  common: List<Act> = [:onward, :onward, :undo, :restart, :reload, :open(0), :open(1)]
+  choices = common + common + Control.all.map(control => Act.press(control))
+
+  // A page is too slow to play for the hundreds of runs that a test with parameters gets.
+  var dice = random.new(each(0..6))
+  var acts = List<(Int, Act)>()
+  for _ in 0..40 {
+    acts.push((dice.below(2), choices[dice.below(choices.size)]))
+  }
+
   compare_with_model(acts)
 }
 
 test "an arrival that's undone, restarted or left by another tab is kept as it should be" {
   set_time_limit(120s)
-  home: List<(TabIndex, Act)> = [(0, :onward), (1, :reload), (0, :onward), (0, :onward)]
-  then: List<(TabIndex, Act)> = each(
+  home: List<(Int, Act)> = [(0, :onward), (1, :reload), (0, :onward), (0, :onward)]
+  then: List<(Int, Act)> = each(
     [(0, :undo), (0, :reload)],
     [(0, :restart), (0, :reload), (0, :undo), (1, :reload)],
     [(1, :press(:front_leg)), (0, :open(0))],
@@ -41,7 +49,7 @@ test "an arrival that's undone, restarted or left by another tab is kept as it s
   compare_with_model(home + then)
 }
 
-fn compare_with_model(acts: [(TabIndex, Act)]) {
+fn compare_with_model(acts: [(Int, Act)]) {
   tabs = [open_muted(), open_tab("/")]
   for tab in tabs { tab.set_frame_rate(10) }
   var model = Model {

@@ -3,12 +3,17 @@ import widgets/shortcuts
 import ./commands
 import ./game
 import ./gullies
+import ./records
 import ./settings
 import ./views/caption { Caption }
 import ./views/chooser { Chooser }
 import ./views/help { Help }
 import ./views/panel { Panel }
 import ./views/stage { Hour, Stage }
+
+// Only a wriggle that's pressed can earn a score, and so no attempt that's kept or brought back
+// can.
+claim never uses records.note_arrival except [game.press]
 
 type Overlay = chooser | help
 

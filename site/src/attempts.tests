@@ -44,3 +44,86 @@ test "a wriggle that's still tumbling is kept, and so is a Restart, but not an a
   expect transform_of(tab, ".dinosaur") == on_its_back and text_of(tab, ".score dd") == "0|3|3"
   expect tab.is_disabled("Undo")
 }
+
+test "two tabs keep each other's attempts" {
+  first = open_muted()
+  play(first, "q")
+  second = open_gully(2)
+  play(second, "w w")
+  play(first, "q")
+  third = open_muted()
+  for number in [1, 2] {
+    choose(third, number)
+    expect text_of(third, "#wriggles") == "2"
+  }
+}
+
+test "in one gully, the attempt that was changed last is kept whole, and no animal moves by itself" {
+  (first, second) = (open_muted(), open_muted())
+  play(first, "x x x")
+  play(second, "q q")
+  expect text_of(first, "#wriggles") == "3" and transform_of(first, ".dinosaur") == on_its_back
+
+  // A refused wriggle, a hint and leaving the gully change nothing.
+  play(first, "w h")
+  choose(first, 2)
+  choose(first, 1)
+  expect text_of(first, "#wriggles") == "2" and transform_of(first, ".dinosaur") == on_its_tail_end
+  play(first, "u u")
+  expect first.is_disabled("Undo") and transform_of(second, ".dinosaur") == on_its_tail_end
+}
+
+test "a spoiled attempt is dropped, and the scores and the other attempts are untouched" {
+  tab = open_muted()
+  play(tab, "q q q")
+  choose(tab, 1)
+  play(tab, "q")
+  choose(tab, 2)
+  play(tab, "w w")
+  text = tab.stored(:local, "attempt/The Brink") else panic("it wasn't kept")
+  tab.store(
+    :local,
+    "attempt/The Brink",
+    each(text.replace("to_back", "to_belly"), text.first_bytes(20)),
+  )
+  tab.reload()
+  expect text_of(tab, "#wriggles") == "2"
+  choose(tab, 1)
+  expect text_of(tab, ".score dd") == "0|3|3" and tab.is_disabled("Undo")
+  expect transform_of(tab, ".dinosaur") == on_its_back
+}
+
+test "an arrival that's only in a kept attempt earns no score" {
+  tab = open_muted()
+  tail = `{"wriggle":{"part":"tail","way":"to_back"}}`
+  (ending, count) = each(("", "0"), (`,"restart"`, "3"))
+  tab.store(:local, "attempt/The Brink", `{"deeds":[` + "{tail},{tail},{tail}{ending}]}")
+  tab.reload()
+  play(tab, "u")
+  expect text_of(tab, ".score dd") == "{count}|3|–" and tab.stored(:local, "progress") is none
+}
+
+test "scores and settings from before attempts were kept still open" {
+  tab = open_muted()
+  tab.store(:local, "progress", `{"fewest":{"By a Hair":5},"last_opened":"By a Hair"}`)
+  tab.store(:local, "shows-squares", "true")
+  tab.reload()
+  expect text_of(tab, ".score dd") == "0|4|5" and tab.count(css(".squares rect")) == 19
+}
+
+test "if the browser can't save, play goes on, and an earlier state doesn't come back" {
+  tab = open_muted()
+  play(tab, "q")
+  tab.set_storage_full(true)
+  play(tab, "q")
+  choose(tab, 2)
+  choose(tab, 1)
+  expect text_of(tab, "#wriggles") == "2" and transform_of(tab, ".dinosaur") == on_its_tail_end
+  expect text_of(open_tab("/"), "#wriggles") == "0"
+
+  // Once there's room, the next change saves all of it.
+  tab.set_storage_full(false)
+  play(tab, "u")
+  tab.reload()
+  expect text_of(tab, "#wriggles") == "1"
+}

@@ -1,9 +1,9 @@
 // The state of play.
+import ./attempts
 import ./controls { Control }
 import ./gullies
 import ./projector
 import ./records
-import ./rules/attempt { Attempt }
 import ./rules/ferns
 import ./rules/scene { Scene }
 import ./rules/swing { swing }
@@ -11,7 +11,7 @@ import ./sound
 import ./words
 
 pub var gully_index = records.last_opened
-var attempt = Attempt(gullies.all[@gully_index])
+var attempt = attempts.opening
 
 // Why the latest move was refused, if it was.
 pub var excuse: Text? = none
@@ -71,11 +71,14 @@ pub fn press(control: Control) {
 
   projector.play(before, outcome)
   begin_turn()
+
+  // An arrival empties what's kept, so doing this first makes room for the score.
+  attempts.keep(@attempt)
   if @is_home { records.note_arrival(@gully.name, @wriggles) }
 }
 
 pub fn take_back() {
-  _ = @attempt.take_back()
+  if @attempt.take_back() { attempts.keep(@attempt) }
   projector.cut_to(@rest)
   begin_turn()
 }
@@ -83,15 +86,16 @@ pub fn take_back() {
 // This can be undone too.
 pub fn restart() {
   if not @attempt.add(:restart) { return }
+  attempts.keep(@attempt)
   projector.cut_to(@rest)
   begin_turn()
 }
 
-// Choosing the gully that's being played doesn't throw away the wriggles so far.
+// Choosing the gully that's being played changes nothing, whatever another tab has done in it.
 pub fn open(index: Int) {
   if index == @gully_index and not @is_home { return }
   @gully_index = index
-  @attempt = Attempt(@gully)
+  @attempt = attempts.kept(@gully)
   projector.cut_to(@rest)
   records.note_opening(@gully.name)
   begin_turn()

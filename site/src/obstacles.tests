@@ -8,9 +8,11 @@ fn has_marks(tab: BrowserTab, cells: [Str]) -> Bool {
     and cells.all(cell => tab.count(css(`.obstacle[transform="translate(` + cell + `)"]`)) == 1)
 }
 
-test "the cliff that wedges it is marked, until that's undone" {
+test "the cliff that wedges it is marked, even after a reload, until that's undone" {
   tab = open_muted()
   play(tab, "q a")
+  expect has_marks(tab, ["7 6", "7 7", "7 8"])
+  tab.reload()
   expect has_marks(tab, ["7 6", "7 7", "7 8"])
   play(tab, "u")
   expect has_marks(tab, [])

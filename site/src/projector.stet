@@ -1,15 +1,14 @@
 // What the picture shows. The game moves on at once, and this catches up with it.
+import ./attempts
 import ./drawing/film { Film, Shot }
 import ./drawing/point { Point }
-import ./gullies
-import ./records
 import ./rules/wriggle { Outcome, Rest }
 import ./sound
 
 // A hidden tab gets no frames, so a long gap counts as this many milliseconds.
 const longest_frame = 100.0
 
-pub var shot = Shot(gullies.all[records.last_opened].start)
+pub var shot = Shot(attempts.opening.now().rest)
 pub var dust: List<Point> = []
 var has_roll = false
 

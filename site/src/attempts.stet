@@ -1,0 +1,36 @@
+// Keeps each gully's attempt in the browser. Each has its own key, so a spoiled one, or another
+// tab's save, can't harm the others or the scores.
+import ./gullies
+import ./records
+import ./rules/attempt { Attempt, bring_back }
+import ./rules/gully { Gully }
+
+pub const prefix = "attempt/"
+
+// What the browser wouldn't save still lasts until the page is closed.
+var unsaved = Map<Text, Text>()
+
+// The attempt that the page opened with.
+pub var opening = kept(gullies.all[records.last_opened])
+
+pub fn keep(attempt: Attempt) {
+  claim before Storage.set(_, written, _) { written == prefix + attempt.gully.name }
+
+  (key, text) = (prefix + attempt.gully.name, attempt.to_keep())
+  if Storage.set(:local, key, text) {
+    _ = @unsaved.swap_remove(key)
+  } else {
+    // An earlier state mustn't come back in place of this one.
+    _ = Storage.set(:local, key, none)
+    @unsaved[key] = text
+  }
+}
+
+// The attempt that was changed last, in any tab, or else a fresh one.
+pub fn kept(gully: Gully) -> Attempt {
+  claim Storage.set never called
+
+  key = prefix + gully.name
+  text = Storage.get(:local, key) else (@unsaved.get(key) else return Attempt(gully))
+  bring_back(gully, text)
+}
