@@ -59,6 +59,8 @@ been tried in Chromium. It needs Node 22.15 or later to build.
   tumbling counts.
 - A gully that was left at home opens afresh. Undoing the arrival, or restarting from it, makes the
   attempt unfinished again.
+- The list of gullies shows how many wriggles each unfinished attempt has, if any. For the gully
+  that's being played, that's this tab's count.
 - In one gully, the attempt that any tab changed last is the one that's kept. A tab takes it up only
   on a reload or on opening that gully, and choosing the gully that it's playing changes nothing.
 - What's saved is the wriggles and Restarts, which are played again by the rules. An attempt that

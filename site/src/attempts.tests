@@ -6,12 +6,22 @@ with test_tabs
 const on_its_back = "translate(7.500 3.500) rotate(180.0) scale(1 1)"
 const on_its_tail_end = "translate(8.500 5.500) rotate(270.0) scale(1 1)"
 
+// What the list says of each unfinished attempt, after its gully's name.
+fn listed(tab: BrowserTab) -> List<Text> {
+  tab.click("Gullies")
+  names = tab.texts(css("li:has(.attempt) strong"))
+  counts = tab.texts(css("li .attempt"))
+  tab.press("escape")
+  List.filled_by(names.size, i => "{names[i]}: {counts[i]}")
+}
+
 test "an attempt outlasts a visit to another gully and a reload, with its boulders and its Undo" {
   set_time_limit(120s)
   tab = open_gully(12)
   play(tab, "q s x s q q a x q")
   choose(tab, 1)
   tab.reload()
+  expect listed(tab) == ["12. Rockslide: 9 wriggles in"]
   choose(tab, 12)
   expect text_of(tab, "#wriggles") == "9"
   expect text_of(tab, "#margin") == "Balance: 0.39 squares inside the right edge"
@@ -45,6 +55,27 @@ test "a wriggle that's still tumbling is kept, and so is a Restart, but not an a
   expect tab.is_disabled("Undo")
 }
 
+test "the list counts an attempt only while it's unfinished, and has wriggles" {
+  tab = open_muted()
+  expect listed(tab) == []
+  play(tab, "q")
+  expect listed(tab) == ["1. The Brink: 1 wriggle in"]
+  play(tab, "r")
+  expect listed(tab) == []
+  play(tab, "q q q")
+  expect listed(tab) == []
+  play(tab, "u")
+  choose(tab, 2)
+  expect listed(tab) == ["1. The Brink: 2 wriggles in"]
+}
+
+test "a list that's open follows another tab's play" {
+  first = open_muted()
+  first.click("Gullies")
+  play(open_gully(2), "w")
+  expect text_of(first, "li:nth-child(2) .attempt") == "1 wriggle in"
+}
+
 test "two tabs keep each other's attempts" {
   first = open_muted()
   play(first, "q")
@@ -52,6 +83,7 @@ test "two tabs keep each other's attempts" {
   play(second, "w w")
   play(first, "q")
   third = open_muted()
+  expect listed(third) == ["1. The Brink: 2 wriggles in", "2. By a Hair: 2 wriggles in"]
   for number in [1, 2] {
     choose(third, number)
     expect text_of(third, "#wriggles") == "2"
@@ -63,6 +95,7 @@ test "in one gully, the attempt that was changed last is kept whole, and no anim
   play(first, "x x x")
   play(second, "q q")
   expect text_of(first, "#wriggles") == "3" and transform_of(first, ".dinosaur") == on_its_back
+  expect listed(first) == ["1. The Brink: 3 wriggles in"]
 
   // A refused wriggle, a hint and leaving the gully change nothing.
   play(first, "w h")
@@ -87,7 +120,7 @@ test "a spoiled attempt is dropped, and the scores and the other attempts are un
     each(text.replace("to_back", "to_belly"), text.first_bytes(20)),
   )
   tab.reload()
-  expect text_of(tab, "#wriggles") == "2"
+  expect listed(tab) == ["2. By a Hair: 2 wriggles in"] and text_of(tab, "#wriggles") == "2"
   choose(tab, 1)
   expect text_of(tab, ".score dd") == "0|3|3" and tab.is_disabled("Undo")
   expect transform_of(tab, ".dinosaur") == on_its_back
@@ -117,6 +150,7 @@ test "if the browser can't save, play goes on, and an earlier state doesn't come
   tab.set_storage_full(true)
   play(tab, "q")
   choose(tab, 2)
+  expect listed(tab) == ["1. The Brink: 2 wriggles in"]
   choose(tab, 1)
   expect text_of(tab, "#wriggles") == "2" and transform_of(tab, ".dinosaur") == on_its_tail_end
   expect text_of(open_tab("/"), "#wriggles") == "0"

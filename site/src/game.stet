@@ -91,9 +91,16 @@ pub fn restart() {
   begin_turn()
 }
 
+fn is_being_played(index: Int) -> Bool { index == @gully_index and not @is_home }
+
+// The count that choosing this gully would show.
+pub fn wriggles_in(index: Int) -> Int {
+  if is_being_played(index) { @wriggles } else { attempts.kept(gullies.all[index]).now().wriggles }
+}
+
 // Choosing the gully that's being played changes nothing, whatever another tab has done in it.
 pub fn open(index: Int) {
-  if index == @gully_index and not @is_home { return }
+  if is_being_played(index) { return }
   @gully_index = index
   @attempt = attempts.kept(@gully)
   projector.cut_to(@rest)

@@ -14,6 +14,7 @@ li { margin: 0; }
 button {
   display: grid;
   grid-template-columns: 100%;
+  align-content: start;
   gap: 0.15rem;
   width: 100%;
   height: 100%;
@@ -29,5 +30,6 @@ button:hover { background: var(--sand); }
 button[aria-current="true"] { box-shadow: 0 0 0 2px var(--primary); }
 
 .standing { display: flex; align-items: center; justify-content: space-between; }
+.attempt { color: var(--steady); font-weight: 600; }
 .thumbnail { width: 100%; height: auto; aspect-ratio: 5 / 3; border-radius: 6px; background: linear-gradient(#bfded3, #fbe4bb 60%); }
 .land { fill: #b8633f; }

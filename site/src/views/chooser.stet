@@ -1,9 +1,11 @@
-// The list of gullies, with the player's best in each.
+// The list of gullies, with the player's best and unfinished attempt in each.
 import icons { Icon }
+import storage
 import ./dinosaur { Dinosaur }
 import ./fronds { Fronds }
 import ./landscape { Boulder, Ferns }
 import ./popup { Popup }
+import ../attempts
 import ../drawing/crags { Crags }
 import ../drawing/film { Shot }
 import ../game
@@ -12,6 +14,9 @@ import ../records
 import ../rules/gully { Gully }
 
 pub view Chooser(on.close) {
+  var counts = count_wriggles()
+  live other_tabs = storage.watch(attempts.prefix, on.outside_change: @counts = count_wriggles())
+
   <Popup title="Choose a gully" on.close={on.close()}>
     <p id="total">
       <Icon name={icons.leaf}/>"{records.fronds_earned} of {3 * gullies.all.size} fronds"
@@ -34,11 +39,18 @@ pub view Chooser(on.close) {
               <small>{standing(gully)}</small>
               <Fronds earned={records.fronds_for(gully)}/>
             </span>
+            if @counts[index] > 0 {
+              <small class="attempt">"{@counts[index].with_noun("wriggle", "wriggles")} in"</small>
+            }
           </button>
         </li>
       }
     </ol>
   </Popup>
+}
+
+fn count_wriggles() -> List<Int> {
+  List.filled_by(gullies.all.size, index => game.wriggles_in(index))
 }
 
 fn standing(gully: Gully) -> Text {
