@@ -65,6 +65,8 @@ been tried in Chromium. It needs Node 22.15 or later to build.
   on a reload or on opening that gully, and choosing the gully that it's playing changes nothing.
 - What's saved is the wriggles and Restarts, which are played again by the rules. An attempt that
   can't be read or played is dropped, and its gully starts afresh. Nothing else is touched.
+  There's no limit on the steps. Playing a thousand again takes under a second on a desktop, when
+  that gully or the list is opened.
 - If the browser can't save an attempt, play goes on, and it lasts until the page is closed or
   reloaded. What was saved of it before is removed, so an earlier state never comes back.
 
