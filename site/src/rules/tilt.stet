@@ -90,10 +90,6 @@ fn TiltedSquare.obstacles(self, ground: Ground) -> List<Cell> {
   var cells = List<Cell>()
   spread = @cos.abs() + @sin.abs()
   for x in (@x - spread).floor_div(whole)..=(@x + spread).floor_div(whole) {
-    invariant every cell: Cell {
-      cells.has(cell) == (cell.x < x and is_clash(self, cell, ground))
-    }
-
     for y in (@y - spread).floor_div(whole)..=(@y + spread).floor_div(whole) {
       invariant every cell: Cell {
         is_passed = cell.x < x or (cell.x == x and cell.y < y)
