@@ -22,8 +22,8 @@ been tried in Chromium. It needs Node 22.15 or later to build.
 ## Open questions
 
 1. **Should a key that types a sign go by its place too?** On a Greek keyboard the key in Q's place
-   types `;`, and on a Hebrew one Q and W type `/` and `'`. Those aren't letters, so they do nothing,
-   and the tail needs its buttons there.
+   types `;`, and on a Hebrew one Q and W type `/` and `'`. Those aren't letters, so they do
+   nothing, and the tail needs its buttons there.
 
 ## The rules
 
@@ -101,7 +101,8 @@ that it doesn't panic. Every proof stops at the rules' answer, and none says wha
   lean short of 89°. That this is one degree on from the tilt that's drawn is only tested.
 - **No gully can be made unless its solution gets the animal home on its last move, and no sooner,**
   as the rules above define that, with no move refused, by the same `wriggle` that the page calls.
-  The replay itself is a check that runs each time a gully is made, which is while the page is built.
+  The replay itself is a check that runs each time a gully is made, which is while the page is
+  built.
 - A foot is found to be missing its footing just when it has nothing under it, and all else about
   being home holds. The caption's words for that are only tested.
 - **The search behind the hints never gives a false answer.** A route that it gives leads home, and
@@ -139,8 +140,8 @@ rule, or has no solution that replays, fails the build.
   it's drawn, in every frame of swings, rolls, falls and a lean in three gullies. The filmed test
   checks the point that the page is given, in all twelve.
 - All else that the page shows, and its controls. Page tests read back the animal, the rock, the
-  boulders, the supports, the marks and the scores, and play every solution at the keyboard. In eight sizes of
-  window, each kind of caption has to stay off the picture. No test hears the sound.
+  boulders, the supports, the marks and the scores, and play every solution at the keyboard. In
+  eight sizes of window, each kind of caption has to stay off the picture. No test hears the sound.
 - That attempts are kept across reloads, gullies and tabs. Two tabs play at random, and are compared
   with a plain account of what each should show. Others try spoiled text and full storage.
 - Other keyboards. test/keyboards.py plays every key in Chromium, in several layouts.

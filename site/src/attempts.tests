@@ -90,7 +90,7 @@ test "two tabs keep each other's attempts" {
   }
 }
 
-test "in one gully, the attempt that was changed last is kept whole, and no animal moves by itself" {
+test "in one gully, the attempt changed last is kept whole, and no animal moves by itself" {
   (first, second) = (open_muted(), open_muted())
   play(first, "x x x")
   play(second, "q q")
