@@ -1,7 +1,8 @@
 # Right the Ankylosaur
 
 An armored dinosaur is on its back in a rocky gully. Swing its tail, neck and legs to shift its
-balance, and tumble it down the ledges until it stands beside the ferns. There are twelve gullies.
+balance, and tumble it down the ledges until it stands beside the ferns. There are twelve gullies,
+and you can make your own, and send them to a friend.
 
 Press an arrow beside a part, a button or a key: Q and W for the tail, A and S for the neck, and Z
 and X for the legs. Point at a wriggle to see where it would put the balance point. U undoes, R
@@ -9,8 +10,11 @@ restarts and H gives a hint. The page tells you if you reach a dead end. A wrigg
 during a roll is ignored, and one during a swing, a fall or a lean cuts that short. The browser
 keeps your best scores, the gully that was last opened, and your attempt at each gully.
 
-A key that types a Latin letter goes by that letter. One that types a letter of another alphabet, or
-one of its vowel marks, acts as the key in its place on a US keyboard.
+A key that types a Latin letter goes by that letter. One that types a sign, a letter of another
+alphabet or one of its vowel marks acts as the key in its place on a US keyboard. Typing a name
+never plays a key.
+
+The buttons above the picture zoom it, as does a pinch. In play, the zoom follows the animal.
 
 It's a page of HTML and SVG, written in Stet. Stet's pages are experimental, and this one has only
 been tried in Chromium. It needs Node 22.15 or later to build.
@@ -21,9 +25,10 @@ been tried in Chromium. It needs Node 22.15 or later to build.
 
 ## Open questions
 
-1. **Should a key that types a sign go by its place too?** On a Greek keyboard the key in Q's place
-   types `;`, and on a Hebrew one Q and W type `/` and `'`. Those aren't letters, so they do
-   nothing, and the tail needs its buttons there.
+1. **Is a square that the animal starts on "empty"?** It's taken not to be, so the ferns can't go
+   there, and it's never marked for them.
+2. **What's a character, in a name of 1 to 30?** Code points are counted, so an emoji that's built
+   from several counts as several. A name that's all spaces is refused.
 
 ## The rules
 
@@ -69,6 +74,44 @@ been tried in Chromium. It needs Node 22.15 or later to build.
   that gully or the list is opened.
 - If the browser can't save an attempt, play goes on, and it lasts until the page is closed or
   reloaded. What was saved of it before is removed, so an earlier state never comes back.
+
+## Making a gully
+
+- A draft is a copy of any gully, or blank at 20 by 12 or 32 by 18. A blank one has no rock, and has
+  the animal and the ferns on its floor. It can have up to six boulders. Rock and a boulder replace
+  each other, and the eraser takes either. The animal lies on its back, in any resting pose.
+- Undo takes back a stroke, a change of pose, or the start of a new draft, but not the name. The
+  browser keeps the draft that any tab changed last, without its Undo. A tab that's reloaded in the
+  maker comes back to it.
+- After each change, the verdict is the first of these that applies. It's never an earlier draft's.
+  1. The animal overlaps rock or a boulder, or is outside the map. Those of its squares are marked.
+  2. A boulder has nothing under it, and is marked. The animal doesn't hold one up.
+  3. The animal would fall, and is marked, or is overbalanced, and what's past the edge is marked.
+  4. The ferns aren't on an empty square with rock under it, and are marked. The floor is rock.
+  5. Its par, or "No way home", or that it's too big, if 10,000 positions don't settle that.
+- While the ferns are being placed, each square that would give a way home is marked with its par.
+  If 10,000 positions aren't all that there are, it says that there may be more.
+- A draft that's past 1 to 4 can be tried. A try saves no score or attempt.
+- Only a draft with a par can be kept, which opens it. It's listed by name under "Your gullies", and
+  plays like the twelve, but doesn't count toward the 36 fronds.
+- Two made gullies are the same when their size, rock, boulders, ferns and starting animal are.
+  Keeping the same one again only renames it. Any other starts with no best or attempt.
+- Deleting one asks first, and removes its best and attempt. Any tab that's playing it opens The
+  Brink.
+- Each is saved under its own key, so tabs keep each other's, and a damaged one is dropped alone. If
+  the browser can't save one, the page says so, and it lasts until the page is closed or reloaded.
+- A link holds a gully and its name after the #, and no score. Opening it adds the gully and plays
+  it. One that's already there keeps its name, best and attempt. If the link is cut short, or holds
+  what the maker wouldn't keep, the page says so, saves nothing, and opens the usual gully.
+- No save or link holds a par or a solution. Each page searches for them again, before it plays the
+  gully or lists its par.
+
+These must always hold:
+
+- Every gully that can be kept, or opened from a link or a save, has a solution replayed under the
+  same rules, and no shorter one than its par.
+- A link opens exactly the gully that it was made from.
+- A best or an attempt belongs to one gully, and never shows on, or changes, another.
 
 ## What's proved
 
