@@ -91,6 +91,8 @@ OTHER_ALPHABETS = {
     "Georgian": "ქწსახზჰურ",
     "Thai": "ๆไหฟปผ้ีพ",
     "Hindi": "ौैेोंॆपही",
+    "Greek": ";ςσαχζηθρ",
+    "Hebrew": "/'דשסזיור",
 }
 
 # The places in which each keyboard has those letters.
@@ -115,9 +117,17 @@ def every_key_does_what_it_does_on_a_us_keyboard(page):
         assert film(page, LETTERS, places) == wanted, name
 
 
-def another_latin_letter_or_a_sign_does_nothing_in_the_place_of_q(page):
+def a_sign_in_the_place_of_q_swings_the_tail(page):
+    for typed in [";", "'", "/", "`"]:
+        page.start_afresh()
+        page.press(typed, "q")
+        seen = page.read("#wriggles"), page.place_of(".club")
+        assert seen == ("1", "translate(-2.000 1.000)"), (typed, seen)
+
+
+def another_latin_letter_or_a_dead_key_does_nothing_in_the_place_of_q(page):
     page.start_afresh()
-    for typed in ["f", "ä", "ı", "ə", ";", "'", "Dead"]:
+    for typed in ["f", "ä", "ı", "ə", "Dead"]:
         page.press(typed, "q")
         assert page.read("#wriggles") == "0", typed
 
@@ -127,6 +137,7 @@ with tempfile.TemporaryDirectory(ignore_cleanup_errors=True) as profile:
     try:
         the_tail_swings_on_a_russian_keyboard_and_a_french_one(page)
         every_key_does_what_it_does_on_a_us_keyboard(page)
-        another_latin_letter_or_a_sign_does_nothing_in_the_place_of_q(page)
+        a_sign_in_the_place_of_q_swings_the_tail(page)
+        another_latin_letter_or_a_dead_key_does_nothing_in_the_place_of_q(page)
     finally:
         page.close()

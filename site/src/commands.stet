@@ -22,11 +22,14 @@ fn wriggle_command(control: Control) -> Command<Order> {
   Command { id: Order.wriggle(control), label, keys: control.keys }
 }
 
-// A key that types a letter of another alphabet acts as the key in its place on a US keyboard.
+// A key that types a sign, or a letter of another alphabet, acts as the key in its place on a US
+// keyboard.
 pub fn in_latin(event: KeyEvent) -> KeyEvent {
   place = event.code.strip_prefix("Key") else return event
-  for letter in event.key.chars {
-    if not is_of_another_alphabet(letter) { return event }
+  for typed in event.key.chars {
+    if not (unicode.is_punctuation_or_symbol(typed) or is_of_another_alphabet(typed)) {
+      return event
+    }
   }
 
   KeyEvent { ..event, key: place.lower_ascii() }
