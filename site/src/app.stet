@@ -34,7 +34,7 @@ view Page() {
   <div class="game light" on.keydown={hear_key(event)}>
     <Header/>
     <main>
-      <Stage gully={game.gully} hour={@hour}/>
+      <Stage course={game.course} hour={@hour}/>
       <Caption on.choose={@overlay = :chooser}/>
     </main>
     <Panel/>

@@ -13,10 +13,11 @@ var unsaved = Map<Text, Text>()
 // The attempt that the page opened with.
 pub var opening = kept(gullies.all[records.last_opened])
 
-pub fn keep(attempt: Attempt) {
-  claim before Storage.set(_, written, _) { written == prefix + attempt.gully.name }
+pub fn keep(gully: Gully, attempt: Attempt) {
+  require attempt.course == gully.course()
+  claim before Storage.set(_, written, _) { written == prefix + gully.name }
 
-  (key, text) = (prefix + attempt.gully.name, attempt.to_keep())
+  (key, text) = (prefix + gully.name, attempt.to_keep())
   if Storage.set(:local, key, text) {
     _ = @unsaved.swap_remove(key)
   } else {
@@ -31,6 +32,6 @@ pub fn kept(gully: Gully) -> Attempt {
   claim Storage.set never called
 
   key = prefix + gully.name
-  text = Storage.get(:local, key) else (@unsaved.get(key) else return Attempt(gully))
-  bring_back(gully, text)
+  text = Storage.get(:local, key) else (@unsaved.get(key) else return Attempt(gully.course()))
+  bring_back(gully.course(), text)
 }

@@ -20,6 +20,7 @@ pub var excuse: Text? = none
 var considered: Control? = none
 
 pub live gully = gullies.all[@gully_index]
+pub live course = @attempt.course
 pub live rest = @attempt.now().rest
 pub live wriggles = @attempt.now().wriggles
 pub live is_home = @attempt.is_home()
@@ -29,7 +30,7 @@ pub live lean = if projector.is_rolling { none } else { @rest.lean }
 pub live missing_footing = if projector.is_rolling {
   []
 } else {
-  ferns.missing_footing(@rest.scene, @gully.ferns)
+  ferns.missing_footing(@rest.scene, @course.ferns)
 }
 
 pub live next_index = if @gully_index + 1 < gullies.all.size {
@@ -73,12 +74,12 @@ pub fn press(control: Control) {
   begin_turn()
 
   // An arrival empties what's kept, so doing this first makes room for the score.
-  attempts.keep(@attempt)
+  attempts.keep(@gully, @attempt)
   if @is_home { records.note_arrival(@gully.name, @wriggles) }
 }
 
 pub fn take_back() {
-  if @attempt.take_back() { attempts.keep(@attempt) }
+  if @attempt.take_back() { attempts.keep(@gully, @attempt) }
   projector.cut_to(@rest)
   begin_turn()
 }
@@ -86,7 +87,7 @@ pub fn take_back() {
 // This can be undone too.
 pub fn restart() {
   if not @attempt.add(:restart) { return }
-  attempts.keep(@attempt)
+  attempts.keep(@gully, @attempt)
   projector.cut_to(@rest)
   begin_turn()
 }

@@ -1,19 +1,19 @@
 // Looks ahead while the player thinks, to give hints and to warn of dead ends.
 import ./game
 import ./projector
+import ./rules/grid { Cell }
 import ./rules/pose { Move }
-import ./rules/search { Finding, Position, Search }
-
-// The search stops this often, so that the page stays quick to respond.
-const time_slice = 8ms
+import ./rules/scene { Scene }
+import ./rules/search { Finding, Search }
+import ./slices { in_slices }
 
 // What's known is kept with the place that it's about, so it's never shown for another.
-data Place { gully_index: Int, position: Position }
+data Place { scene: Scene, ferns: Cell }
 
 var report: (Place, Finding)? = none
 var asked_at: Place? = none
 
-live here = Place { gully_index: game.gully_index, position: Position(game.rest.scene) }
+live here = Place { scene: game.rest.scene, ferns: game.course.ferns }
 
 pub live finding = if @report is some((place, found)) and place == @here {
   some(found)
@@ -42,14 +42,7 @@ task look_ahead {
 
   if not @is_asked { @asked_at = none }
   place = @here
-  var search = Search(game.rest.scene, game.gully.ferns)
-  loop {
-    await sleep(1ms)
-    began = Clock.monotonic()
-    while Clock.monotonic() - began < time_slice {
-      found = search.advance() else continue
-      @report = (place, found)
-      return
-    }
-  }
+  var search = Search(place.scene, place.ferns)
+  found = await in_slices(() => search.advance())
+  @report = (place, found)
 }

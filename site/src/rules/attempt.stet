@@ -1,7 +1,7 @@
-// A player's attempt at one gully, with every step that Undo can take back.
+// A player's attempt at one course, with every step that Undo can take back.
 import json { Json }
+import ./course { Course }
 import ./ferns { is_home, is_never_home_early, replayed }
-import ./gully { Gully }
 import ./pose { Move }
 import ./swing { Refusal }
 import ./wriggle { Outcome, Rest, wriggle }
@@ -13,34 +13,34 @@ pub Deed is Json
 pub data Turn { rest: Rest, wriggles: Int = 0 }
 
 // The turn that a deed leads to, or none if the page wouldn't allow it.
-fn Turn.after(self, deed: Deed, gully: Gully) -> Turn? {
+fn Turn.after(self, deed: Deed, course: Course) -> Turn? {
   match deed {
-    :restart => if @wriggles == 0 { none } else { Turn { rest: gully.start } }
+    :restart => if @wriggles == 0 { none } else { Turn { rest: course.start } }
     :wriggle(move) => {
-      if is_home(@rest.scene, gully.ferns) { return none }
+      if is_home(@rest.scene, course.ferns) { return none }
       outcome = wriggle(@rest.scene, move) catch _ { return none }
       Turn { rest: outcome.rest, wriggles: @wriggles + 1 }
     }
   }
 }
 
-pub type Attempt { pub readonly gully: Gully, pub readonly deeds: List<Deed>, turns: List<Turn> }
-  // It begins at the gully's start, and each deed leads from one turn to the next by the rules.
-  claim @turns.size == @deeds.size + 1 and @turns[0] == Turn { rest: @gully.start }
-  claim every i, deed in @deeds { @turns[i].after(deed, @gully) == @turns[i + 1] }
+pub type Attempt { pub readonly course: Course, pub readonly deeds: List<Deed>, turns: List<Turn> }
+  // It begins at the course's start, and each deed leads from one turn to the next by the rules.
+  claim @turns.size == @deeds.size + 1 and @turns[0] == Turn { rest: @course.start }
+  claim every i, deed in @deeds { @turns[i].after(deed, @course) == @turns[i + 1] }
 
-pub fn Attempt.new(gully: Gully) -> Attempt {
-  claim result.gully == gully and result.deeds.is_empty()
+pub fn Attempt.new(course: Course) -> Attempt {
+  claim result.course == course and result.deeds.is_empty()
 
-  Attempt { gully, deeds: [], turns: [Turn { rest: gully.start }] }
+  Attempt { course, deeds: [], turns: [Turn { rest: course.start }] }
 }
 
 pub fn Attempt.now(self) -> read Turn { @turns[@deeds.size] }
-pub fn Attempt.is_home(self) -> Bool { is_home(@now().rest.scene, @gully.ferns) }
+pub fn Attempt.is_home(self) -> Bool { is_home(@now().rest.scene, @course.ferns) }
 
 pub fn Attempt.wriggle(edit self, move: Move) -> Outcome fails Refusal {
   require not @is_home()
-  claim @gully == old @gully
+  claim @course == old @course
   claim if fails { identical(self, old self) } else { @deeds == old @deeds + [Deed.wriggle(move)] }
 
   outcome = wriggle(@now().rest.scene, move)
@@ -51,11 +51,11 @@ pub fn Attempt.wriggle(edit self, move: Move) -> Outcome fails Refusal {
 
 // It returns false, and changes nothing, if the page wouldn't allow the deed.
 pub fn Attempt.add(edit self, deed: Deed) -> Bool {
-  claim result == ((old self).now().after(deed, @gully) is not none)
-  claim @gully == old @gully
+  claim result == ((old self).now().after(deed, @course) is not none)
+  claim @course == old @course
   claim if result { @deeds == old @deeds + [deed] } else { identical(self, old self) }
 
-  next = @now().after(deed, @gully) else return false
+  next = @now().after(deed, @course) else return false
   @turns.push(next)
   @deeds.push(deed)
   true
@@ -64,7 +64,7 @@ pub fn Attempt.add(edit self, deed: Deed) -> Bool {
 // It returns false if there's nothing to take back.
 pub fn Attempt.take_back(edit self) -> Bool {
   claim result == not (old @deeds).is_empty()
-  claim @gully == old @gully
+  claim @course == old @course
   claim if result {
     @deeds == (old @deeds)[..(old @deeds).size - 1]
   } else {
@@ -86,27 +86,27 @@ pub fn Attempt.to_keep(self) -> Text {
 }
 
 // It starts afresh if the text can't be read, can't be played, or ends at home.
-pub fn bring_back(gully: Gully, text: Str) -> Attempt {
-  claim result.gully == gully
+pub fn bring_back(course: Course, text: Str) -> Attempt {
+  claim result.course == course
   claim result.deeds.is_empty()
     or (json.try_decode<Kept>(text)?.deeds == result.deeds and not result.is_home())
 
-  kept = json.try_decode<Kept>(text) else return Attempt(gully)
-  attempt = play_out(gully, kept.deeds) else return Attempt(gully)
-  if attempt.is_home() { Attempt(gully) } else { attempt }
+  kept = json.try_decode<Kept>(text) else return Attempt(course)
+  attempt = play_out(course, kept.deeds) else return Attempt(course)
+  if attempt.is_home() { Attempt(course) } else { attempt }
 }
 
-fn play_out(gully: Gully, deeds: [Deed]) -> Attempt? {
-  claim if result is some(attempt) { attempt.gully == gully and attempt.deeds == deeds }
+fn play_out(course: Course, deeds: [Deed]) -> Attempt? {
+  claim if result is some(attempt) { attempt.course == course and attempt.deeds == deeds }
   claim every left: Attempt {
-    if left.gully == gully and left.deeds == deeds { result == left }
+    if left.course == course and left.deeds == deeds { result == left }
   }
 
-  var attempt = Attempt(gully)
+  var attempt = Attempt(course)
   for played, deed in deeds {
-    invariant attempt.gully == gully and attempt.deeds == deeds[..played]
+    invariant attempt.course == course and attempt.deeds == deeds[..played]
     invariant every left: Attempt {
-      if left.gully == gully and left.deeds == deeds { attempt.turns == left.turns[..played + 1] }
+      if left.course == course and left.deeds == deeds { attempt.turns == left.turns[..played + 1] }
     }
 
     if not attempt.add(deed) { return none }
@@ -117,19 +117,19 @@ fn play_out(gully: Gully, deeds: [Deed]) -> Attempt? {
 
 // An unfinished attempt comes back just as it was left, with every step of Undo.
 pub proof fn comes_back_whole(left: Attempt) {
-  claim if not left.is_home() { bring_back(left.gully, left.to_keep()) == left }
-  claim if left.is_home() { bring_back(left.gully, left.to_keep()).deeds.is_empty() }
+  claim if not left.is_home() { bring_back(left.course, left.to_keep()) == left }
+  claim if left.is_home() { bring_back(left.course, left.to_keep()).deeds.is_empty() }
 }
 
-// However an attempt came about, a player could reach each of its turns from the gully's start, in
+// However an attempt came about, a player could reach each of its turns from the course's start, in
 // just the wriggles that it counts.
 pub proof fn is_reachable(attempt: Attempt, step: Int) {
   require 0 <= step < attempt.turns.size
 
-  spec (turn, start) = (attempt.turns[step], attempt.gully.start.scene)
+  spec (turn, start) = (attempt.turns[step], attempt.course.start.scene)
   spec moves = since_restart(attempt.deeds[..step])
   claim moves.size == turn.wriggles and replayed(start, moves) == turn.rest.scene
-  claim is_never_home_early(moves, start, attempt.gully.ferns)
+  claim is_never_home_early(moves, start, attempt.course.ferns)
 
   if step > 0 { is_reachable(attempt, step - 1) }
 }

@@ -1,19 +1,18 @@
 import ../gullies
 import ./staging { to_back, to_belly }
 
+const brink = gullies.all[0].course()
 const tail = Deed.wriggle(to_back(:tail))
 
 // What comes back in The Brink, if these deeds were saved.
-fn deeds_back(deeds: [Deed]) -> List<Deed> {
-  bring_back(gullies.all[0], json.encode(Kept { deeds })).deeds
-}
+fn deeds_back(deeds: [Deed]) -> List<Deed> { bring_back(brink, json.encode(Kept { deeds })).deeds }
 
 test "an attempt is saved as its deeds, and comes back with each turn" {
-  var attempt = Attempt(gullies.all[0])
+  var attempt = Attempt(brink)
   _ = attempt.wriggle(to_back(:tail))
   expect attempt.add(:restart)
   text = `{"deeds":[{"wriggle":{"part":"tail","way":"to_back"}},"restart"]}`
-  expect attempt.to_keep() == text and bring_back(gullies.all[0], text) == attempt
+  expect attempt.to_keep() == text and bring_back(brink, text) == attempt
   expect attempt.turns.map(turn => turn.wriggles) == [0, 1, 0]
 }
 
@@ -34,13 +33,13 @@ test "one that ends at home is dropped, but not one that was restarted from ther
 
 test "what can't be read is dropped" {
   text = each("", "null", "[]", `{"deeds":[{"wriggle":{"part":"wing","way":"to_back"}}]}`, `{"de`)
-  expect bring_back(gullies.all[0], text) == Attempt(gullies.all[0])
+  expect bring_back(brink, text) == Attempt(brink)
 }
 
 test "every step of a long attempt can be taken back" {
   var deeds = List<Deed>()
   for _ in 0..600 { deeds.extend([tail, :restart]) }
-  var attempt = bring_back(gullies.all[0], json.encode(Kept { deeds }))
+  var attempt = bring_back(brink, json.encode(Kept { deeds }))
   for _ in deeds { expect attempt.take_back() }
   expect not attempt.take_back()
 }

@@ -1,4 +1,5 @@
 import ./animal { Animal, Placement }
+import ./course { Course }
 import ./ferns { is_never_home_early, leads_home, solves }
 import ./grid { Cell, Side }
 import ./ground { Ground, cells_marked }
@@ -41,6 +42,7 @@ pub fn Gully.new(plan: Plan) -> Gully fails Flaw {
 }
 
 pub fn Gully.par(self) -> Int { @solution.size }
+pub fn Gully.course(self) -> Course { Course { start: @start, ferns: @ferns } }
 
 fn read_moves(text: Str) -> List<Move> {
   text.words().list().map(word => {

@@ -7,13 +7,13 @@ import ./pad { Handles }
 import ../drawing/point { Point }
 import ../game
 import ../projector
-import ../rules/gully { Gully }
+import ../rules/course { Course }
 import ../settings
 
 pub type Hour = morning | noon | evening
 
-pub view Stage(gully: Gully, hour: Hour) {
-  ground = gully.start.scene.ground
+pub view Stage(course: Course, hour: Hour) {
+  ground = course.start.scene.ground
 
   <svg
     class="picture hour-{hour.name}"
@@ -23,12 +23,12 @@ pub view Stage(gully: Gully, hour: Hour) {
     aria-label="The gully"
   >
     <Sky width={ground.width} height={ground.height}/>
-    <Ferns cell={gully.ferns}/>
+    <Ferns cell={course.ferns}/>
     <Rock ground={ground}/>
-    <Moss ground={ground} ferns={gully.ferns}/>
+    <Moss ground={ground} ferns={course.ferns}/>
     <Action/>
     for i, puff in projector.dust key i { <Dust at={puff}/> }
-    if game.has_arrived { <FlyingLeaves at={Point.middle_of(gully.ferns)}/> }
+    if game.has_arrived { <FlyingLeaves at={Point.middle_of(course.ferns)}/> }
     if game.forecast is some(next) {
       <Forecast now={game.rest} next={next}/>
     }
