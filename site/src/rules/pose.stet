@@ -31,6 +31,8 @@ pub const all_moves = Part.all.flat_map(part => Way.all.map(way => Move { part, 
 pub data Pose { tail: Int = 4, neck: Int = 2, hind_leg: Int = 2, front_leg: Int = 2 }
   where 0 <= tail <= 8 and 0 <= neck <= 4 and 0 <= hind_leg <= 2 and 0 <= front_leg <= 2
 
+pub Pose is Json
+
 pub fn Pose.stage(self, part: Part) -> Int {
   match part {
     :tail => @tail
@@ -94,4 +96,13 @@ pub fn Pose.mid_tail(self) -> Cell {
 pub fn Pose.is_tangled(self) -> Bool {
   hind_foot = @tip(:hind_leg)
   hind_foot == @tip(:tail) or hind_foot == @mid_tail() or @tip(:front_leg) == @tip(:neck)
+}
+
+// It's one that the animal can stop in.
+pub fn Pose.is_resting(self) -> Bool {
+  @tail % 2 == 0
+    and @neck % 2 == 0
+    and @hind_leg % 2 == 0
+    and @front_leg % 2 == 0
+    and not @is_tangled()
 }
