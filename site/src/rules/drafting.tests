@@ -1,0 +1,16 @@
+// Draws layouts for the other tests.
+import ../gullies
+import ./grid { Cell }
+import ./layout { Layout, Terrain }
+import ./pose { Pose }
+
+// The first gully is number 1.
+pub fn copy_of(number: Int) -> Layout { Layout.of(gullies.all[number - 1].course()) }
+
+pub fn painted(layout: Layout, x: Int, y: Int, terrain: Terrain) -> Layout {
+  layout.painted(Cell(x, y), terrain) else panic("that's too many boulders")
+}
+
+// The two gullies that the ticket's cases make. Their pars are 10 and 2.
+pub fn far_ferns() -> Layout { Layout { ..copy_of(3), ferns: Cell(15, 9) } }
+pub fn nearer_brink() -> Layout { Layout { ..copy_of(1), pose: Pose { tail: 6 } } }
