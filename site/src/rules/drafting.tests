@@ -1,5 +1,6 @@
 // Draws layouts for the other tests.
 import ../gullies
+import ./check { Check, Verdict, most_positions }
 import ./grid { Cell }
 import ./layout { Layout, Terrain }
 import ./pose { Pose }
@@ -14,3 +15,15 @@ pub fn painted(layout: Layout, x: Int, y: Int, terrain: Terrain) -> Layout {
 // The two gullies that the ticket's cases make. Their pars are 10 and 2.
 pub fn far_ferns() -> Layout { Layout { ..copy_of(3), ferns: Cell(15, 9) } }
 pub fn nearer_brink() -> Layout { Layout { ..copy_of(1), pose: Pose { tail: 6 } } }
+
+pub fn verdict_on(layout: Layout, limit: Int = most_positions) -> Verdict {
+  var check = Check(layout, limit: limit) catch _ { panic("it has a fault") }
+  loop {
+    if check.advance() is some(verdict) { return verdict }
+  }
+}
+
+pub fn par_of(layout: Layout, limit: Int = most_positions) -> Int? {
+  :par(solved) = verdict_on(layout, limit: limit) else return none
+  solved.solution.size
+}

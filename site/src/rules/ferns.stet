@@ -72,6 +72,13 @@ pub spec fn leads_home(moves: [Move], start: Scene, ferns: Cell) -> Bool {
   replayed(start, moves) is some(end) and stands_by(end, ferns)
 }
 
+// The moves lead home, and no fewer do.
+pub spec fn is_shortest_way(route: [Move], start: Scene, ferns: Cell) -> Bool {
+  leads_home(route, start, ferns) and every moves: List<Move> {
+    if moves.size < route.size { not leads_home(moves, start, ferns) }
+  }
+}
+
 // Play stops when it gets home, so a player can make these moves only if it isn't home before any.
 pub spec fn is_never_home_early(moves: [Move], start: Scene, ferns: Cell) -> Bool {
   every count in 0..moves.size { not leads_home(moves[..count], start, ferns) }

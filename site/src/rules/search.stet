@@ -1,7 +1,7 @@
 // Finds the fewest wriggles to the ferns, breadth first. It works a position at a time, so that the
 // page can go on drawing meanwhile.
 import ./animal { Placement }
-import ./ferns { is_home, leads_home, replayed, stands_by }
+import ./ferns { is_home, is_shortest_way, leads_home, replayed, stands_by }
 import ./grid { Cell }
 import ./pose { Move, Pose, all_moves }
 import ./scene { Scene }
@@ -26,21 +26,19 @@ pub fn Position.new(scene: Scene) -> Position {
 data Lead { scene: Scene, moves: List<Move> }
 
 // A route leads home, and no series of wriggles does so in fewer. At a dead end, none does at all.
-spec fn Finding.is_true_of(self, start: Scene, goal: Cell) -> Bool {
+pub spec fn Finding.is_true_of(self, start: Scene, goal: Cell) -> Bool {
   match self {
-    :route(route) => leads_home(route, start, goal) and every moves: List<Move> {
-      if moves.size < route.size { not leads_home(moves, start, goal) }
-    }
+    :route(route) => is_shortest_way(route, start, goal)
     :dead_end => every moves: List<Move> { not leads_home(moves, start, goal) }
   }
 }
 
 pub type Search {
-  goal: Cell,
+  pub readonly goal: Cell,
   leads: Deque<Lead>,
   seen: Set<Position>,
   settled: Set<Position>,
-  start: ProofOnly<Scene>,
+  pub readonly start: ProofOnly<Scene>,
   trail: ProofOnly<List<Lead>>,  // Every lead that there has been, in order.
 }
   claim @leads.size <= @trail.size and @leads.items() == @trail[@trail.size - @leads.size..]
@@ -112,6 +110,9 @@ pub fn Search.advance(edit self) -> Finding? {
   prove every move: Move { has_sequel(@trail, lead, move) } by { is_listed(move) }
   none
 }
+
+// There's no position left to look at, so its next answer is a dead end.
+pub fn Search.is_exhausted(self) -> Bool { @leads.is_empty() }
 
 pub fn Search.finish(take self) -> Finding {
   claim result.is_true_of(old @start, old @goal)
