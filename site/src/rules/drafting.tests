@@ -16,6 +16,33 @@ pub fn painted(layout: Layout, x: Int, y: Int, terrain: Terrain) -> Layout {
 pub fn far_ferns() -> Layout { Layout { ..copy_of(3), ferns: Cell(15, 9) } }
 pub fn nearer_brink() -> Layout { Layout { ..copy_of(1), pose: Pose { tail: 6 } } }
 
+// It has 13,867 positions, and none is home.
+pub fn labyrinth() -> Layout {
+  map = """
+    ................................
+    ................................
+    ................................
+    ................................
+    #...............................
+    o##.............................
+    ###.##.#........................
+    ######.#........................
+    ########.#..o...................
+    ########.####...................
+    ########.#####..#o..............
+    ########.#########..............
+    ########.#########..#...........
+    ########.##############.o.......
+    #########################.#.....
+    ############################..o.
+    #############################.o.
+    ###############################.
+    """
+
+  rows = map.lines().map(row => "{row}")
+  Layout { rows, ferns: Cell(0, 3), middle: Cell(5, 4), facing: :right, pose: Pose {} }
+}
+
 pub fn verdict_on(layout: Layout, limit: Int = most_positions) -> Verdict {
   var check = Check(layout, limit: limit) catch _ { panic("it has a fault") }
   loop {

@@ -33,6 +33,20 @@ pub fn is_home(scene: Scene, ferns: Cell) -> Bool {
   is_standing(scene) and legs.any(leg => is_beside(scene.animal.tip(leg), ferns))
 }
 
+// Each square where ferns would make this home.
+pub fn near_feet(scene: Scene) -> List<Cell> {
+  claim every cell: Cell { result.has(cell) == stands_by(scene, cell) }
+
+  if not is_standing(scene) { return [] }
+  (hind, front) = (scene.animal.tip(:hind_leg), scene.animal.tip(:front_leg))
+  var cells = List<Cell>()
+  for x in min(hind.x, front.x) - reach..=max(hind.x, front.x) + reach {
+    cells.push(Cell(x, hind.y))
+  }
+
+  cells
+}
+
 // The legs whose feet have nothing under them, if that's all that keeps it from being home.
 pub fn missing_footing(scene: Scene, ferns: Cell) -> List<Part> {
   claim every part: Part {

@@ -1,7 +1,7 @@
 // Finds the fewest wriggles to the ferns, breadth first. It works a position at a time, so that the
 // page can go on drawing meanwhile.
 import ./animal { Placement }
-import ./ferns { is_home, is_shortest_way, leads_home, replayed, stands_by }
+import ./ferns { is_home, is_shortest_way, leads_home, near_feet, replayed, stands_by }
 import ./grid { Cell }
 import ./pose { Move, Pose, all_moves }
 import ./scene { Scene }
@@ -9,6 +9,7 @@ import ./swing { swing }
 import ./wriggle { scene_after, settle }
 
 part proofs/search
+part survey
 
 pub type Finding = route(List<Move>) | dead_end
 
