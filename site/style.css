@@ -46,20 +46,11 @@
   display: grid;
   grid-template: minmax(0, 1fr) minmax(4.4rem, auto) / minmax(0, 1fr);
   position: relative;
-  overflow: hidden;
+  overflow: clip;
   container-type: inline-size;
 }
 
-/* The landscape spills over its edges, to lie behind the caption. */
-.picture {
-  position: absolute;
-  grid-area: 1 / 1 / 2 / 2;
-  width: 100%;
-  height: 100%;
-  overflow: visible;
-  user-select: none;
-  touch-action: manipulation;
-}
+.picture { overflow: visible; user-select: none; }
 
 .hour-morning { --zenith: #a9d6d2; --haze: #fbeccb; --horizon: #fbd5a5; --far-hills: #f3cfab; --near-hills: #edbf9b; }
 .hour-noon { --zenith: #7dbde6; --haze: #cfeaf2; --horizon: #f6f1d8; --far-hills: #cfdcd8; --near-hills: #c9cdbc; }

@@ -48,6 +48,8 @@ pub view Handles() {
           class.hinted={scout.hint == control.move(scene.animal.pose)}
           transform="translate({arrow.at.svg()})"
           role="presentation"
+          // Two quick presses would otherwise zoom the picture.
+          on.pointerdown={event.stop_propagation()}
           on.click={game.press(control)}
           on.pointermove={game.consider(control)}
           on.pointerleave={game.consider(none)}

@@ -4,6 +4,8 @@ import ./effects { Dust, FlyingLeaves }
 import ./landscape { Boulder, Ferns, Moss, Rock, Sky }
 import ./marks { BalancePoint, Footing, Forecast, Obstacle, Squares }
 import ./pad { Handles }
+import ./viewfinder { Viewfinder }
+import ../drawing/bounds { Bounds }
 import ../drawing/point { Point }
 import ../game
 import ../projector
@@ -13,27 +15,38 @@ import ../settings
 pub type Hour = morning | noon | evening
 
 pub view Stage(course: Course, hour: Hour) {
-  ground = course.start.scene.ground
+  // In a made gully, the animal may climb out of the top of the map.
+  live headroom = -min(projector.shot.scene.animal.squares.map(it => it.cell.y).min() else 0, 0)
+  live ground = course.start.scene.ground
+  live bounds = Bounds(@ground.width, @ground.height, headroom: @headroom)
+  live center = projector.shot.figure.locate(projector.shot.figure.center)
 
-  <svg
-    class="picture hour-{hour.name}"
-    viewBox="-0.4 -0.6 {F64(ground.width) + 0.8} {F64(ground.height) + 0.6}"
-    preserveAspectRatio="xMidYMax"
-    role="group"
-    aria-label="The gully"
-  >
-    <Sky width={ground.width} height={ground.height}/>
-    <Ferns cell={course.ferns}/>
-    <Rock ground={ground}/>
-    <Moss ground={ground} ferns={course.ferns}/>
-    <Action/>
-    for i, puff in projector.dust key i { <Dust at={puff}/> }
-    if game.has_arrived { <FlyingLeaves at={Point.middle_of(course.ferns)}/> }
-    if game.forecast is some(next) {
-      <Forecast now={game.rest} next={next}/>
-    }
-    if not projector.is_running and not game.is_home { <Handles/> }
-  </svg>
+  task follow_the_animal {
+    restart on @center, @bounds, viewfinder.scale
+
+    viewfinder.look_at(@bounds.share_of(@center))
+  }
+
+  <Viewfinder bounds={@bounds}>
+    <svg
+      class="picture hour-{hour.name}"
+      viewBox={@bounds.view_box()}
+      role="group"
+      aria-label="The gully"
+    >
+      <Sky width={@ground.width} height={@ground.height}/>
+      <Ferns cell={course.ferns}/>
+      <Rock ground={@ground}/>
+      <Moss ground={@ground} ferns={course.ferns}/>
+      <Action/>
+      for i, puff in projector.dust key i { <Dust at={puff}/> }
+      if game.has_arrived { <FlyingLeaves at={Point.middle_of(course.ferns)}/> }
+      if game.forecast is some(next) {
+        <Forecast now={game.rest} next={next}/>
+      }
+      if not projector.is_running and not game.is_home { <Handles/> }
+    </svg>
+  </Viewfinder>
 }
 
 // All that moves.
