@@ -3,19 +3,23 @@ import widgets/shortcuts
 import ./commands
 import ./game
 import ./gullies
+import ./maker
 import ./records
 import ./settings
 import ./views/caption { Caption }
 import ./views/chooser { Chooser }
+import ./views/easel { Easel }
 import ./views/help { Help }
 import ./views/panel { Panel }
 import ./views/stage { Hour, Stage }
+import ./views/starter { Starter }
+import ./views/toolbox { Toolbox }
 
 // Only a wriggle that's pressed can earn a score, and so no attempt that's kept or brought back
 // can.
 claim never uses records.note_arrival except [game.press]
 
-type Overlay = chooser | help
+type Overlay = chooser | starter | help
 
 var overlay: Overlay? = none
 var listener = shortcuts.Listener()
@@ -26,28 +30,44 @@ live hour = Hour.all[game.gully_index * Hour.all.size / gullies.all.size]
 // A key that's held down would otherwise run up the count.
 fn hear_key(event: KeyEvent) {
   if event.repeat { return }
-  order = @listener.press(commands.in_latin(event), commands.all) else return
-  commands.carry_out(order)
+  key = commands.in_latin(event)
+  if maker.is_open {
+    commands.make(@listener.press(key, commands.in_maker) else return)
+  } else {
+    commands.carry_out(@listener.press(key, commands.all) else return)
+  }
 }
 
 view Page() {
   <div class="game light" on.keydown={hear_key(event)}>
     <Header/>
-    <main>
-      <Stage course={game.course} hour={@hour}/>
-      <Caption on.choose={@overlay = :chooser}/>
-    </main>
-    <Panel/>
-    if @overlay == :chooser { <Chooser on.close={@overlay = none}/> }
+    if maker.is_open {
+      <main><Easel/></main>
+      <Toolbox/>
+    } else {
+      <main>
+        <Stage course={game.course} hour={@hour}/>
+        <Caption on.choose={@overlay = :chooser}/>
+      </main>
+      <Panel/>
+    }
+    if @overlay == :chooser {
+      <Chooser on.close={@overlay = none} on.make={@overlay = :starter}/>
+    }
+    if @overlay == :starter { <Starter on.close={@overlay = none}/> }
     if @overlay == :help { <Help on.close={@overlay = none}/> }
   </div>
+}
+
+fn title() -> Text {
+  if maker.is_open { "Making a gully" } else { "{game.gully_index + 1}. {game.gully.name}" }
 }
 
 view Header() {
   <header>
     <div class="titles">
       <h1>"Right the Ankylosaur"</h1>
-      <h2>"{game.gully_index + 1}. {game.gully.name}"</h2>
+      <h2>{title()}</h2>
     </div>
     <HeaderButton label="Gullies" icon={icons.layout_grid} on.click={@overlay = :chooser}/>
     <HeaderButton label="Help" icon={icons.circle_question_mark} on.click={@overlay = :help}/>

@@ -1,5 +1,5 @@
 import test_tabs { css, open_tab, wait }
-import ./reading { has_boulders, open_gully, open_muted, play, text_of, transform_of }
+import ./reading { has_boulders, open_gully, open_muted, play, rock_in, text_of, transform_of }
 
 with test_tabs
 
@@ -132,15 +132,7 @@ test "each boulder is drawn on its own square, before and after it's knocked" {
 }
 
 test "the rock is drawn as high as the map has it in each column" {
-  path = open_muted().attribute(css(".rock"), "d") else panic("there's no rock")
-
-  // The first outline is the land beyond the map, and each of the others is one square.
-  squares = path.split('M').list()[2..].map(outline => first_corner(outline))
+  squares = rock_in(open_muted(), 19, 12)
   tops = List.filled_by(19, x => squares.filter(it => it.0 == x).map(it => it.1).min() else -1)
   expect tops == [3, 5, 5, 5, 5, 5, 5, 6, 9, 11, 11, 11, 10, 10, 11, 11, 11, 11, 5]
-}
-
-fn first_corner(outline: Str) -> (Int, Int) {
-  numbers = outline.cut('L').0.words().list().filter_map(word => word.to_float())
-  (numbers[0].round().to_int_clamped(-9, 99), numbers[1].round().to_int_clamped(-9, 99))
 }

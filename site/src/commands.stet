@@ -3,6 +3,7 @@ import unicode
 import widgets/shortcuts { Command }
 import ./controls { Control }
 import ./game
+import ./maker { Tool }
 import ./scout
 import ./words
 
@@ -47,5 +48,35 @@ pub fn carry_out(order: Order) {
     :undo => game.take_back()
     :restart => game.restart()
     :hint => scout.ask()
+  }
+}
+
+pub type Edit = pick(Tool) | pose(Control) | turn_round | undo
+
+const other_edits: List<Command<Edit>> = [
+  Command { id: Edit.turn_round, label: "Turn round", keys: "f" },
+  Command { id: Edit.undo, label: "Undo", keys: "u" },
+  Command { id: Edit.undo, label: "Undo", keys: "mod+z" },
+]
+
+pub live in_maker = Tool.all.map(tool => Command {
+  id: Edit.pick(tool),
+  label: tool.label,
+  keys: tool.keys,
+})
+  + Control.all.map(control => pose_command(control))
+  + other_edits
+
+fn pose_command(control: Control) -> Command<Edit> {
+  label = words.describe(control.move(maker.layout.pose))
+  Command { id: Edit.pose(control), label, keys: control.keys }
+}
+
+pub fn make(change: Edit) {
+  match change {
+    :pick(tool) => maker.pick(tool)
+    :pose(control) => maker.pose(control)
+    :turn_round => maker.turn_round()
+    :undo => maker.take_back()
   }
 }

@@ -1,5 +1,6 @@
 // The six controls, and what each would do in a scene.
 import widgets/shortcuts { Keys }
+import ./drawing/figure { Figure }
 import ./drawing/film { Shot }
 import ./drawing/point { Point }
 import ./rules/pose { Move, Part, Pose, Way }
@@ -32,10 +33,12 @@ pub data Arrow { at: Point, degrees: F64 }
 
 // It's none if the part goes no further. The arrows of an animal that leans lean with it.
 pub fn Control.arrow(self, rest: Rest) -> Arrow? {
-  pose = rest.scene.animal.pose
+  @arrow_on(Shot(rest).figure, rest.scene.animal.pose)
+}
+
+pub fn Control.arrow_on(self, figure: Figure, pose: Pose) -> Arrow? {
   midway = try pose.swung(@move(pose))
   end = try midway.swung(@move(pose))
-  figure = Shot(rest).figure
   path = [pose, midway, end].map(stage => figure.locate(Point.at(stage.tip(@part))))
   Arrow { at: path[1], degrees: (path[2] - path[0]).degrees() }
 }

@@ -40,3 +40,17 @@ pub fn has_boulders(tab: BrowserTab, middles: [Str]) -> Bool {
       middle => tab.count(css(`.boulder[transform="translate(` + middle + `)"]`)) == 1
     )
 }
+
+// The squares of the map that are drawn as rock.
+pub fn rock_in(tab: BrowserTab, width: Int, height: Int) -> List<(Int, Int)> {
+  path = tab.attribute(css(".rock"), "d") else panic("there's no rock")
+
+  // The first outline is the land beyond the map, and each of the others is one square.
+  squares = path.split('M').list()[2..].map(outline => first_corner(outline))
+  squares.filter(((x, y)) => 0 <= x < width and y < height)
+}
+
+fn first_corner(outline: Str) -> (Int, Int) {
+  numbers = outline.cut('L').0.words().list().filter_map(word => word.to_float())
+  (numbers[0].round().to_int_clamped(-9, 99), numbers[1].round().to_int_clamped(-9, 99))
+}

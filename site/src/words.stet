@@ -1,5 +1,6 @@
 // How the page speaks of parts and moves.
 import ./margin { Margin }
+import ./rules/layout { most_boulders }
 import ./rules/pose { Move, Part }
 import ./rules/search { Finding }
 import ./rules/swing { Refusal }
@@ -71,3 +72,5 @@ pub fn hint(found: Finding?) -> Text {
   :route(moves) = (found else return "Looking for a way…") else return stuck
   "{describe(moves[0])}. The ferns are {moves.size.with_noun("wriggle", "wriggles")} away."
 }
+
+pub const too_many_boulders = "There can be only {most_boulders} boulders. Erase one first."

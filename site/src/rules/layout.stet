@@ -80,6 +80,11 @@ pub fn Layout.height(self) -> Int { @rows.size }
 pub fn Layout.has(self, cell: Cell) -> Bool { is_on(@rows, cell) }
 pub fn Layout.ground(self) -> Ground { Ground(@rows.join("\n")) }
 
+// The square of the map that's nearest to a cell.
+pub fn Layout.nearest(self, cell: Cell) -> Cell {
+  Cell(cell.x.clamp(0, @width() - 1), cell.y.clamp(0, @height() - 1))
+}
+
 pub fn Layout.animal(self) -> Animal {
   origin = @middle.moved(middle_to_origin(@facing), 0)
   Animal(Placement { origin, turns: 2, facing: @facing }, @pose)

@@ -1,8 +1,11 @@
 // The buttons that make the animal wriggle, both beside the picture and in it.
 import widgets/shortcuts { KeyCaps }
-import ../controls { Control }
+import ../controls { Arrow, Control }
+import ../drawing/figure { Figure }
 import ../game
+import ../maker
 import ../projector
+import ../rules/pose { Pose }
 import ../scout
 import ../words
 
@@ -16,21 +19,43 @@ pub view Pad() {
 view PadButton(control: Control) {
   scene = game.rest.scene
 
-  <button
-    class="part-{control.part.name}"
+  <PartButton
+    control={control}
+    pose={scene.animal.pose}
+    arrow={control.arrow(game.rest)}
     class.shut={projector.is_rolling or not control.is_open(scene)}
     class.hinted={scout.hint == control.move(scene.animal.pose)}
-    aria-label={words.describe(control.move(scene.animal.pose))}
     disabled={game.has_arrived}
     on.click={game.press(control)}
     on.pointermove={game.consider(control)}
     on.pointerleave={game.consider(none)}
     on.focus={game.consider(control)}
     on.blur={game.consider(none)}
-  >
-    <svg viewBox="-.4 -.4 .8 .8" aria-hidden="true">
-      <Token degrees={control.arrow(game.rest)?.degrees}/>
-    </svg>
+  />
+}
+
+// The same buttons set the pose that a draft starts in.
+pub view PosePad() {
+  pose = maker.layout.pose
+  figure = Figure(maker.layout.animal())
+
+  <div class="pad" role="group" aria-label="Pose">
+    for control in Control.all {
+      arrow = control.arrow_on(figure, pose)
+      <PartButton
+        control={control}
+        pose={pose}
+        arrow={arrow}
+        class.shut={arrow is none}
+        on.click={maker.pose(control)}
+      />
+    }
+  </div>
+}
+
+view PartButton(control: Control, pose: Pose, arrow: Arrow?, ...button) {
+  <button class="part-{control.part.name}" aria-label={words.describe(control.move(pose))} ...>
+    <svg viewBox="-.4 -.4 .8 .8" aria-hidden="true"><Token degrees={arrow?.degrees}/></svg>
     <span>{words.part_name(control.part)}</span>
     <KeyCaps keys={control.keys}/>
   </button>

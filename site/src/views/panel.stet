@@ -12,7 +12,7 @@ import ../scout
 import ../settings
 
 pub view Panel() {
-  <aside class="panel">
+  <Sidebar>
     <dl class="score">
       <div><dt>"Wriggles"</dt><dd id="wriggles">{game.wriggles}</dd></div>
       <div><dt>"Par"</dt><dd id="par">{game.gully.par()}</dd></div>
@@ -50,7 +50,11 @@ pub view Panel() {
       "Show its squares and weights"
     </label>
     <Legend/>
-  </aside>
+  </Sidebar>
+}
+
+pub view Sidebar(children: view()) {
+  <aside class="panel">children()</aside>
 }
 
 view Legend() {

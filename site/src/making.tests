@@ -1,0 +1,36 @@
+// Works the maker, for the page tests.
+import test_tabs { BrowserTab, css, wait }
+import ./reading { open_muted }
+
+const easel = css("#easel")
+
+// `choice` is a card's words, such as "Copy The Brink".
+pub fn start_draft(tab: BrowserTab, choice: Str) {
+  tab.click("Gullies")
+  tab.click("Make a gully")
+  tab.click(choice)
+  wait(1s)
+}
+
+pub fn open_draft(choice: Str) -> BrowserTab {
+  tab = open_muted()
+  start_draft(tab, choice)
+  tab
+}
+
+// Takes a tool, and uses it on one square by the keys, which need no real browser.
+pub fn dab(tab: BrowserTab, tool: Str, x: Int, y: Int) {
+  tab.click(tool)
+  tab.focus(easel)
+  place = tab.texts(css("#cursor"))[0].replace(",", "").words().list().filter_map(it => it.to_int())
+  for _ in 0..(x - place[0]).abs() {
+    tab.press(if x < place[0] { "left" } else { "right" })
+  }
+
+  for _ in 0..(y - place[1]).abs() {
+    tab.press(if y < place[1] { "up" } else { "down" })
+  }
+
+  tab.press("space")
+  wait(1s)
+}

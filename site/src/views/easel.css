@@ -1,0 +1,8 @@
+#easel { outline: none; cursor: crosshair; touch-action: none; }
+#easel.tool-pan { cursor: grab; }
+
+.lines { fill: none; stroke: #4b241c; stroke-width: 0.025; opacity: 0.25; }
+
+.cursor { display: none; fill: none; stroke: var(--steady); stroke-width: 0.1; }
+.cursor .border { stroke: #fffaf0; stroke-width: 0.2; }
+#easel:focus-visible .cursor { display: inline; }

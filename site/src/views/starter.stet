@@ -1,0 +1,43 @@
+// The choice of what a draft starts as.
+import ./cards { Card, Cards }
+import ./popup { Popup }
+import ../gullies
+import ../maker
+import ../rules/layout { Layout, blank_sizes }
+
+pub view Starter(on.close) {
+  fn start(layout: Layout, name: Str) {
+    maker.start(layout, name)
+    on.close()
+  }
+
+  <Popup title="Make a gully" on.close={on.close()}>
+    <Cards>
+      if maker.has_draft {
+        <li>
+          <Card
+            layout={maker.layout}
+            on.click={
+              maker.open()
+              on.close()
+            }
+          >
+            <strong>"Go on with your draft"</strong>
+          </Card>
+        </li>
+      }
+      for (width, height) in blank_sizes key width {
+        blank = Layout.blank(width, height)
+        <li>
+          <Card layout={blank} on.click={start(blank, "")}>"Blank, {width} by {height}"</Card>
+        </li>
+      }
+      for gully in gullies.all key gully.name {
+        layout = Layout.of(gully.course())
+        <li>
+          <Card layout={layout} on.click={start(layout, gully.name)}>"Copy {gully.name}"</Card>
+        </li>
+      }
+    </Cards>
+  </Popup>
+}

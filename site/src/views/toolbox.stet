@@ -1,0 +1,44 @@
+// The maker's tools and buttons.
+import icons { Drawing, Icon }
+import ./pad { PosePad }
+import ./panel { Sidebar }
+import ../maker { Tool }
+import ../rules/layout { most_boulders }
+
+table look_of(tool: Tool) -> (Drawing, Text) {
+  :rock    => (icons.mountain, "Press or drag to paint rock.")
+  :eraser  => (icons.eraser, "Press or drag to erase rock and boulders.")
+  :boulder => (icons.circle, "Press a square to place a boulder, up to {most_boulders} in all.")
+  :ferns   => (icons.leaf, "Press a square to plant the ferns.")
+  :animal  => (icons.turtle, "Press or drag to move the animal.")
+  :pan     => (icons.hand, "Zoom in, and drag the picture to see the rest of it.")
+}
+
+pub view Toolbox() {
+  <Sidebar>
+    <div class="kit" role="group" aria-label="Tools">
+      for tool in Tool.all {
+        <button aria-pressed={tool == maker.tool} on.click={maker.pick(tool)}>
+          <Icon name={look_of(tool).0}/>{tool.label}
+        </button>
+      }
+    </div>
+    <p id="guidance" role="status">{guidance()}</p>
+    <PosePad/>
+    <div class="actions">
+      <button on.click={maker.turn_round()}>
+        <Icon name={icons.arrow_left_right}/>"Turn round"
+      </button>
+      <button disabled={not maker.can_undo} on.click={maker.take_back()}>
+        <Icon name={icons.undo_2}/>"Undo"
+      </button>
+    </div>
+    if not maker.is_saved {
+      <p class="alert warning" role="alert">
+        "This browser can't save the draft, so it lasts until the page is closed or reloaded."
+      </p>
+    }
+  </Sidebar>
+}
+
+fn guidance() -> Text { maker.excuse else look_of(maker.tool).1 }
