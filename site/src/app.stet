@@ -6,7 +6,7 @@ import ./gullies
 import ./maker
 import ./records
 import ./settings
-import ./views/caption { Caption }
+import ./views/caption { Caption, VerdictCaption }
 import ./views/chooser { Chooser }
 import ./views/easel { Easel }
 import ./views/help { Help }
@@ -42,7 +42,7 @@ view Page() {
   <div class="game light" on.keydown={hear_key(event)}>
     <Header/>
     if maker.is_open {
-      <main><Easel/></main>
+      <main><Easel/><VerdictCaption/></main>
       <Toolbox/>
     } else {
       <main>

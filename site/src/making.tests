@@ -1,6 +1,6 @@
 // Works the maker, for the page tests.
 import test_tabs { BrowserTab, css, wait }
-import ./reading { open_muted }
+import ./reading { open_muted, text_of }
 
 const easel = css("#easel")
 
@@ -34,3 +34,5 @@ pub fn dab(tab: BrowserTab, tool: Str, x: Int, y: Int) {
   tab.press("space")
   wait(1s)
 }
+
+pub fn verdict_in(tab: BrowserTab) -> Text { text_of(tab, "#verdict") }

@@ -1,5 +1,7 @@
 // How the page speaks of parts and moves.
 import ./margin { Margin }
+import ./rules/check { Verdict, most_positions }
+import ./rules/faults { Problem }
 import ./rules/layout { most_boulders }
 import ./rules/pose { Move, Part }
 import ./rules/search { Finding }
@@ -74,3 +76,20 @@ pub fn hint(found: Finding?) -> Text {
 }
 
 pub const too_many_boulders = "There can be only {most_boulders} boulders. Erase one first."
+
+pub table describe_problem(problem: Problem) -> Str {
+  :no_room         => "The animal overlaps rock or a boulder, or is outside the map."
+  :hanging_boulder => "A boulder has nothing under it."
+  :falls           => "The animal would fall."
+  :overbalanced    => "The animal starts overbalanced."
+  :stray_ferns     => "The ferns aren't on an empty square with rock under it."
+}
+
+pub fn describe_verdict(verdict: Verdict?) -> Text {
+  found = verdict else return "Checking…"
+  match found {
+    :par(solved) => "Par {solved.solution.size}"
+    :no_way_home => "No way home"
+    :too_big => "It's too big to check: {most_positions.with_commas()} positions don't settle it."
+  }
+}

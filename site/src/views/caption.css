@@ -16,6 +16,10 @@
 p { margin: 0; font-size: 1rem; line-height: 1.3; text-align: center; }
 button { flex: none; font-size: 1rem; }
 
+#verdict { font-weight: 600; }
+.faulty { color: var(--overbalanced); }
+.sound { background: #f0f8dc; color: var(--fern); }
+
 .arrived { max-width: none; background: #f0f8dc; font-size: 1.5rem; }
 .arrived p { font-weight: 600; text-align: start; }
 

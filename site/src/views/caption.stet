@@ -2,6 +2,7 @@
 import icons { Icon }
 import ./fronds { Fronds }
 import ../game
+import ../inspector
 import ../rules/score { award }
 import ../scout
 import ../words
@@ -20,6 +21,21 @@ pub view Caption(on.choose) {
       }
     }
   </div>
+}
+
+pub view VerdictCaption() {
+  <div
+    class="caption"
+    class.faulty={inspector.fault is not none}
+    class.sound={inspector.verdict is some(:par(_))}
+  >
+    <p id="verdict" role="status">{verdict()}</p>
+  </div>
+}
+
+fn verdict() -> Text {
+  fault = inspector.fault else return words.describe_verdict(inspector.verdict)
+  words.describe_problem(fault.problem)
 }
 
 fn commentary() -> Text {

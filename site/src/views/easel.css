@@ -3,6 +3,10 @@
 
 .lines { fill: none; stroke: #4b241c; stroke-width: 0.025; opacity: 0.25; }
 
+.at-fault { fill: #ff223355; stroke: var(--overbalanced); stroke-width: 0.08; }
+
 .cursor { display: none; fill: none; stroke: var(--steady); stroke-width: 0.1; }
 .cursor .border { stroke: #fffaf0; stroke-width: 0.2; }
-#easel:focus-visible .cursor { display: inline; }
+#easel:focus-visible .at-fault { fill: #ff223355; stroke: var(--overbalanced); stroke-width: 0.08; }
+
+.cursor { display: inline; }

@@ -6,6 +6,7 @@ import ./viewfinder { Viewfinder }
 import ../drawing/bounds { Bounds }
 import ../drawing/figure { Figure }
 import ../drawing/point { Point }
+import ../inspector
 import ../maker
 import ../rules/grid { Cell }
 import ../rules/scene { place }
@@ -55,12 +56,18 @@ view Grid() {
   <path class="lines" d={(columns + rows).join("")}/>
 }
 
+// The squares at fault lie over the animal, and under its balance point.
 view Animal() {
   animal = maker.layout.animal()
   figure = Figure(animal)
   center = figure.locate(figure.center)
 
   <Dinosaur figure={figure} mood={:puzzled}/>
+  if inspector.fault is some(fault) {
+    for cell in fault.squares key (cell.x, cell.y) {
+      <rect class="at-fault" x={cell.x} y={cell.y} width="1" height="1" rx=".1"/>
+    }
+  }
   if place(@ground, animal) is some(scene) { <Footing scene={scene} center={center}/> }
   <BalancePoint class="balance-point" at={center}/>
 }
