@@ -1,12 +1,19 @@
 // Checks the draft while the player draws. What's known is kept with the layout that it's about, so
 // it's never shown for another.
 import ./maker
-import ./rules/check { Check, Verdict }
-import ./rules/faults { Fault, course_of }
+import ./rules/check { Check, Verdict, most_positions }
+import ./rules/faults { Fault, course_of, start_of, suits_ferns }
+import ./rules/grid { Cell }
 import ./rules/layout { Layout }
+import ./rules/search { Coverage, Survey }
+import ./rules/wriggle { Rest }
 import ./slices { in_slices }
 
+// The squares on which the ferns would give a way home, each with its par.
+pub data Sites { pars: Map<Cell, Int>, coverage: Coverage }
+
 var report: (Layout, Verdict)? = none
+var surveyed: (Rest, Sites)? = none
 
 pub live fault = fault_in(maker.layout)
 
@@ -15,6 +22,21 @@ pub live verdict = if @report is some((checked, found)) and checked == maker.lay
   some(found)
 } else {
   none
+}
+
+// It's none while anything but the ferns is at fault. Moving them doesn't change it.
+pub live start = sound_start(maker.layout)
+
+live is_planting = maker.is_open and maker.tool == :ferns
+
+pub live sites = if @is_planting and @surveyed is some((from, found)) and from == @start {
+  some(found)
+} else {
+  none
+}
+
+fn sound_start(layout: Layout) -> Rest? {
+  start_of(layout) catch _ { return none }
 }
 
 fn fault_in(layout: Layout) -> Fault? {
@@ -30,4 +52,16 @@ task check_the_draft {
   var check = Check(maker.layout) catch _ { return }
   found = await in_slices(() => check.advance())
   @report = (check.layout, found)
+}
+
+task find_sites {
+  run while @is_planting
+  restart on @start
+
+  if @sites is not none { return }
+  from = @start else return
+  var survey = Survey(from.scene, most_positions)
+  coverage = await in_slices(() => survey.advance())
+  @surveyed =
+    (from, Sites { pars: survey.pars.filter((cell, _) => suits_ferns(from, cell)), coverage })
 }

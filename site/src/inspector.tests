@@ -1,6 +1,8 @@
+import json
 import test_tabs { BrowserTab, css, wait }
-import ./making { dab, open_draft, verdict_in }
-import ./reading { has_boulders, play, transform_of }
+import ./making { dab, open_draft, start_draft, verdict_in }
+import ./reading { has_boulders, open_muted, play, text_of, transform_of }
+import ./rules/drafting { labyrinth }
 
 with test_tabs
 
@@ -65,4 +67,40 @@ test "an earlier draft's verdict never shows, even for a moment" {
   )
 
   expect verdict_in(tab) == "Par 2"
+}
+
+fn par_at(tab: BrowserTab, x: Int, y: Int) -> Text {
+  text_of(tab, ".site[transform='translate({x} {y})']")
+}
+
+test "while the ferns are being placed, each square with a way home is marked with its par" {
+  tab = open_draft("Copy Rolling Stone")
+  expect tab.count(css(".site")) == 0
+  play(tab, "4")
+  expect [7, 9, 13, 14, 15, 16].map(x => par_at(tab, x, 9)) == ["4", "4", "4", "4", "10", "10"]
+  expect tab.count(css(".site")) == 6 and tab.has_text(css("#guidance"), "Each marked square")
+
+  // They still show while the ferns are at fault, but not while anything else is.
+  dab(tab, "Ferns", 15, 8)
+  expect tab.count(css(".site")) == 6
+  dab(tab, "Boulder", 15, 2)
+  play(tab, "4")
+  expect tab.count(css(".site")) == 0 and tab.has_text(css("#guidance"), "Mend what's marked")
+  play(tab, "u")
+  expect tab.count(css(".site")) == 6
+
+  dab(tab, "Erase", 8, 9)
+  always(() => tab.count(css(".site")) == 0, () => play(tab, "4"))
+  expect tab.has_text(css("#guidance"), "No square gives a way home.")
+}
+
+test "a draft with over 10,000 positions is too big to check, and its marks are cut short" {
+  set_time_limit(300s)
+  tab = open_muted()
+  tab.store(:local, "draft", json.fill(`{"name":"","layout":?}`, labyrinth()))
+  tab.reload()
+  start_draft(tab, "Go on with your draft")
+  play(tab, "4")
+  expect verdict_in(tab) == "It's too big to check: 10,000 positions don't settle it."
+  expect tab.has_text(css("#guidance"), "The search was cut short")
 }

@@ -4,7 +4,7 @@ import ./rules/check { Verdict, most_positions }
 import ./rules/faults { Problem }
 import ./rules/layout { most_boulders }
 import ./rules/pose { Move, Part }
-import ./rules/search { Finding }
+import ./rules/search { Coverage, Finding }
 import ./rules/swing { Refusal }
 import ./rules/tipping { Tip }
 
@@ -92,4 +92,11 @@ pub fn describe_verdict(verdict: Verdict?) -> Text {
     :no_way_home => "No way home"
     :too_big => "It's too big to check: {most_positions.with_commas()} positions don't settle it."
   }
+}
+
+pub table describe_sites(has_any: Bool, coverage: Coverage) -> Str {
+  true  | :whole     => "Each marked square gives a way home, with the par that it shows."
+  false | :whole     => "No square gives a way home. Try another ledge, or a boulder."
+  true  | :cut_short => "The search was cut short, so there may be more squares than are marked."
+  false | :cut_short => "The search was cut short before it found a square with a way home."
 }

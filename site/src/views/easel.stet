@@ -37,6 +37,9 @@ pub view Easel() {
       <Ferns cell={maker.layout.ferns}/>
       for i, boulder in @ground.boulders key i { <Boulder middle={Point.middle_of(boulder)}/> }
       <Animal/>
+      if inspector.sites is some(sites) {
+        for cell, par in sites.pars key (cell.x, cell.y) { <Site cell={cell} par={par}/> }
+      }
       <g class="cursor" transform="translate({maker.cursor.x} {maker.cursor.y})">
         <rect class="border" width="1" height="1"/>
         <rect width="1" height="1"/>
@@ -45,6 +48,7 @@ pub view Easel() {
   </Viewfinder>
   <p id="cursor" class="sr-only" aria-live="polite">
     "Column {maker.cursor.x}, row {maker.cursor.y}"
+    if inspector.sites?.pars.get(maker.cursor) is some(par) { ", par {par}" }
   </p>
 }
 
@@ -70,6 +74,13 @@ view Animal() {
   }
   if place(@ground, animal) is some(scene) { <Footing scene={scene} center={center}/> }
   <BalancePoint class="balance-point" at={center}/>
+}
+
+view Site(cell: Cell, par: Int) {
+  <g class="site" transform="translate({cell.x} {cell.y})">
+    <rect x=".05" y=".05" width=".9" height=".9" rx=".2"/>
+    <text transform="translate(.5 .5) scale(.04)">{par}</text>
+  </g>
 }
 
 fn cell_under(event: PointerEvent) -> Cell {

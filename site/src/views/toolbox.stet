@@ -2,14 +2,16 @@
 import icons { Drawing, Icon }
 import ./pad { PosePad }
 import ./panel { Sidebar }
+import ../inspector
 import ../maker { Tool }
 import ../rules/layout { most_boulders }
+import ../words
 
 table look_of(tool: Tool) -> (Drawing, Text) {
   :rock    => (icons.mountain, "Press or drag to paint rock.")
   :eraser  => (icons.eraser, "Press or drag to erase rock and boulders.")
   :boulder => (icons.circle, "Press a square to place a boulder, up to {most_boulders} in all.")
-  :ferns   => (icons.leaf, "Press a square to plant the ferns.")
+  :ferns   => (icons.leaf, "Looking for squares that give a way home…")
   :animal  => (icons.turtle, "Press or drag to move the animal.")
   :pan     => (icons.hand, "Zoom in, and drag the picture to see the rest of it.")
 }
@@ -41,4 +43,10 @@ pub view Toolbox() {
   </Sidebar>
 }
 
-fn guidance() -> Text { maker.excuse else look_of(maker.tool).1 }
+fn guidance() -> Text {
+  if maker.excuse is some(excuse) { return excuse }
+  if maker.tool != :ferns { return look_of(maker.tool).1 }
+  if inspector.start is none { return "Mend what's marked, to see where the ferns can go." }
+  sites = inspector.sites else return look_of(:ferns).1
+  words.describe_sites(not sites.pars.is_empty(), sites.coverage)
+}
