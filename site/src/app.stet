@@ -24,14 +24,20 @@ type Overlay = chooser | starter | help
 var overlay: Overlay? = none
 var listener = shortcuts.Listener()
 
+live is_drawing = maker.is_open and not game.is_trying
+
 // The day wears on from the first gully to the last.
-live hour = Hour.all[game.gully_index * Hour.all.size / gullies.all.size]
+live hour = if game.is_trying {
+  Hour.noon
+} else {
+  Hour.all[game.gully_index * Hour.all.size / gullies.all.size]
+}
 
 // A key that's held down would otherwise run up the count.
 fn hear_key(event: KeyEvent) {
   if event.repeat { return }
   key = commands.in_latin(event)
-  if maker.is_open {
+  if @is_drawing {
     commands.make(@listener.press(key, commands.in_maker) else return)
   } else {
     commands.carry_out(@listener.press(key, commands.all) else return)
@@ -41,7 +47,7 @@ fn hear_key(event: KeyEvent) {
 view Page() {
   <div class="game light" on.keydown={hear_key(event)}>
     <Header/>
-    if maker.is_open {
+    if @is_drawing {
       <main><Easel/><VerdictCaption/></main>
       <Toolbox/>
     } else {
@@ -60,6 +66,7 @@ view Page() {
 }
 
 fn title() -> Text {
+  if game.is_trying { return "Trying your draft" }
   if maker.is_open { "Making a gully" } else { "{game.gully_index + 1}. {game.gully.name}" }
 }
 

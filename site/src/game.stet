@@ -2,8 +2,11 @@
 import ./attempts
 import ./controls { Control }
 import ./gullies
+import ./inspector
 import ./projector
 import ./records
+import ./rules/attempt { Attempt }
+import ./rules/course { Course }
 import ./rules/ferns
 import ./rules/scene { Scene }
 import ./rules/swing { swing }
@@ -13,6 +16,9 @@ import ./words
 pub var gully_index = records.last_opened
 var attempt = attempts.opening
 
+// While a draft is being tried, the attempt is at that and not at the gully, and nothing is saved.
+pub var is_trying = false
+
 // Why the latest move was refused, if it was.
 pub var excuse: Text? = none
 
@@ -20,6 +26,11 @@ pub var excuse: Text? = none
 var considered: Control? = none
 
 pub live gully = gullies.all[@gully_index]
+
+// A draft may have no par.
+pub live par = if @is_trying { inspector.solved?.solution.size } else { some(@gully.par()) }
+pub live best = if @is_trying { none } else { records.fewest(@gully) }
+
 pub live course = @attempt.course
 pub live rest = @attempt.now().rest
 pub live wriggles = @attempt.now().wriggles
@@ -74,12 +85,12 @@ pub fn press(control: Control) {
   begin_turn()
 
   // An arrival empties what's kept, so doing this first makes room for the score.
-  attempts.keep(@gully, @attempt)
-  if @is_home { records.note_arrival(@gully.name, @wriggles) }
+  keep_attempt()
+  if @is_home and not @is_trying { records.note_arrival(@gully.name, @wriggles) }
 }
 
 pub fn take_back() {
-  if @attempt.take_back() { attempts.keep(@gully, @attempt) }
+  if @attempt.take_back() { keep_attempt() }
   projector.cut_to(@rest)
   begin_turn()
 }
@@ -87,12 +98,16 @@ pub fn take_back() {
 // This can be undone too.
 pub fn restart() {
   if not @attempt.add(:restart) { return }
-  attempts.keep(@gully, @attempt)
+  keep_attempt()
   projector.cut_to(@rest)
   begin_turn()
 }
 
-fn is_being_played(index: Int) -> Bool { index == @gully_index and not @is_home }
+fn keep_attempt() {
+  if not @is_trying { attempts.keep(@gully, @attempt) }
+}
+
+fn is_being_played(index: Int) -> Bool { index == @gully_index and not (@is_home or @is_trying) }
 
 // The count that choosing this gully would show.
 pub fn wriggles_in(index: Int) -> Int {
@@ -103,9 +118,24 @@ pub fn wriggles_in(index: Int) -> Int {
 pub fn open(index: Int) {
   if is_being_played(index) { return }
   @gully_index = index
-  @attempt = attempts.kept(@gully)
-  projector.cut_to(@rest)
+  resume()
   records.note_opening(@gully.name)
+}
+
+pub fn try_out(drafted: Course) {
+  @is_trying = true
+  take_up(Attempt(drafted))
+}
+
+// Goes to the gully's kept attempt, which ends any try.
+pub fn resume() {
+  @is_trying = false
+  take_up(attempts.kept(@gully))
+}
+
+fn take_up(take next: Attempt) {
+  @attempt = next
+  projector.cut_to(@rest)
   begin_turn()
 }
 

@@ -2,6 +2,7 @@
 // it's never shown for another.
 import ./maker
 import ./rules/check { Check, Verdict, most_positions }
+import ./rules/course { Course }
 import ./rules/faults { Fault, course_of, start_of, suits_ferns }
 import ./rules/grid { Cell }
 import ./rules/layout { Layout }
@@ -17,12 +18,17 @@ var surveyed: (Rest, Sites)? = none
 
 pub live fault = fault_in(maker.layout)
 
+// It's none while there's a fault.
+pub live course = sound_course(maker.layout)
+
 // It's none while there's a fault, and while the check goes on.
 pub live verdict = if @report is some((checked, found)) and checked == maker.layout {
   some(found)
 } else {
   none
 }
+
+pub live solved = if @verdict is some(:par(found)) { some(found) } else { none }
 
 // It's none while anything but the ferns is at fault. Moving them doesn't change it.
 pub live start = sound_start(maker.layout)
@@ -33,6 +39,10 @@ pub live sites = if @is_planting and @surveyed is some((from, found)) and from =
   some(found)
 } else {
   none
+}
+
+fn sound_course(layout: Layout) -> Course? {
+  course_of(layout) catch _ { return none }
 }
 
 fn sound_start(layout: Layout) -> Rest? {

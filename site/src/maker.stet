@@ -3,6 +3,7 @@ import json { Json }
 import extra/undo
 import widgets/shortcuts { Keys }
 import ./controls { Control }
+import ./game
 import ./rules/grid { Cell, line_between }
 import ./rules/layout { Layout }
 import ./words
@@ -71,6 +72,7 @@ pub fn start(first: Layout, title: Str) {
 }
 
 pub fn open() {
+  if game.is_trying { game.resume() }
   @is_open = true
   @cursor = Cell(@layout.width() / 2, @layout.height() / 2)
   _ = Storage.set(:session, open_key, "true")

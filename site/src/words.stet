@@ -63,12 +63,20 @@ expect describe_footing([:hind_leg]) == "Nearly home, but the hind foot has noth
 expect describe_footing([:hind_leg, :front_leg])
   == "Nearly home, but the hind foot and the front foot have nothing under them."
 
-pub fn praise(wriggles: Int, par: Int) -> Text {
+pub fn praise(wriggles: Int, fewest: Int?) -> Text {
+  arrival = "On its feet in {wriggles.with_noun("wriggle", "wriggles")}!"
+  par = fewest else return arrival
   verdict = if wriggles <= par { "Nobody can do it in fewer." } else { "It can be done in {par}." }
-  "On its feet in {wriggles} wriggles! {verdict}"
+  "{arrival} {verdict}"
 }
 
+expect praise(1, none) == "On its feet in 1 wriggle!"
+
 pub const stuck = "It's stuck! No wriggles can get it to the ferns from here. Undo, or restart."
+
+// Only a draft can be stuck before its first wriggle.
+pub const hopeless = "No wriggles can get it to the ferns, but you can see where it goes."
+pub const trying = "Try your draft. No score is saved."
 
 pub fn hint(found: Finding?) -> Text {
   :route(moves) = (found else return "Looking for a way…") else return stuck

@@ -9,9 +9,19 @@ import ../words
 
 pub view Caption(on.choose) {
   <div class="caption" class.arrived={game.has_arrived}>
-    if game.has_arrived { <Fronds earned={award(game.wriggles, game.gully.par())}/> }
+    if game.has_arrived and not game.is_trying {
+      <Fronds earned={award(game.wriggles, game.gully.par())}/>
+    }
     <p class="commentary" role="status">{commentary()}</p>
-    if game.has_arrived {
+    if game.is_trying {
+      <button
+        class.primary={game.has_arrived}
+        autofocus={game.has_arrived}
+        on.click={game.resume()}
+      >
+        <Icon name={icons.pencil}/>"Edit"
+      </button>
+    } else if game.has_arrived {
       if game.next_index is some(next) {
         <button class="primary" autofocus on.click={game.open(next)}>
           "Next gully" <Icon name={icons.arrow_right}/>
@@ -27,7 +37,7 @@ pub view VerdictCaption() {
   <div
     class="caption"
     class.faulty={inspector.fault is not none}
-    class.sound={inspector.verdict is some(:par(_))}
+    class.sound={inspector.solved is not none}
   >
     <p id="verdict" role="status">{verdict()}</p>
   </div>
@@ -39,10 +49,14 @@ fn verdict() -> Text {
 }
 
 fn commentary() -> Text {
-  if game.has_arrived { return words.praise(game.wriggles, game.gully.par()) }
+  if game.has_arrived { return words.praise(game.wriggles, game.par) }
   if game.excuse is some(excuse) { return excuse }
-  if scout.is_stuck { return words.stuck }
+  if scout.is_stuck {
+    return if game.wriggles == 0 { words.hopeless } else { words.stuck }
+  }
+
   if scout.is_asked { return words.hint(scout.finding) }
   if game.lean is some(lean) { return words.describe_lean(lean) }
-  words.describe_footing(game.missing_footing) else game.gully.advice
+  words.describe_footing(game.missing_footing)
+    else if game.is_trying { words.trying } else { game.gully.advice }
 }

@@ -6,7 +6,6 @@ import ./marks { BalancePoint }
 import ./pad { Pad }
 import ../drawing/point { Point }
 import ../game
-import ../records
 import ../rules/grid { Cell }
 import ../scout
 import ../settings
@@ -15,11 +14,11 @@ pub view Panel() {
   <Sidebar>
     <dl class="score">
       <div><dt>"Wriggles"</dt><dd id="wriggles">{game.wriggles}</dd></div>
-      <div><dt>"Par"</dt><dd id="par">{game.gully.par()}</dd></div>
+      <div><dt>"Par"</dt><dd id="par">{game.par.map(par => "{par}") else "–"}</dd></div>
       <div>
         <dt>"Your best"</dt>
         <dd id="best">
-          if records.fewest(game.gully) is some(best) { {best} } else { "–" }
+          if game.best is some(best) { {best} } else { "–" }
         </dd>
       </div>
     </dl>

@@ -2,6 +2,7 @@
 import icons { Drawing, Icon }
 import ./pad { PosePad }
 import ./panel { Sidebar }
+import ../game
 import ../inspector
 import ../maker { Tool }
 import ../rules/layout { most_boulders }
@@ -33,6 +34,12 @@ pub view Toolbox() {
       </button>
       <button disabled={not maker.can_undo} on.click={maker.take_back()}>
         <Icon name={icons.undo_2}/>"Undo"
+      </button>
+      <button
+        disabled={inspector.course is none}
+        on.click={game.try_out(inspector.course else return)}
+      >
+        <Icon name={icons.play}/>"Try it"
       </button>
     </div>
     if not maker.is_saved {
