@@ -27,10 +27,10 @@ var listener = shortcuts.Listener()
 live is_drawing = maker.is_open and not game.is_trying
 
 // The day wears on from the first gully to the last.
-live hour = if game.is_trying {
-  Hour.noon
+live hour = if game.gully_index is some(index) and not game.is_trying {
+  Hour.all[index * Hour.all.size / gullies.all.size]
 } else {
-  Hour.all[game.gully_index * Hour.all.size / gullies.all.size]
+  Hour.noon
 }
 
 // A key that's held down would otherwise run up the count.
@@ -67,7 +67,9 @@ view Page() {
 
 fn title() -> Text {
   if game.is_trying { return "Trying your draft" }
-  if maker.is_open { "Making a gully" } else { "{game.gully_index + 1}. {game.gully.name}" }
+  if maker.is_open { return "Making a gully" }
+  index = game.gully_index else return game.gully.name
+  "{index + 1}. {game.gully.name}"
 }
 
 view Header() {

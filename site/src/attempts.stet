@@ -1,6 +1,5 @@
 // Keeps each gully's attempt in the browser. Each has its own key, so a spoiled one, or another
 // tab's save, can't harm the others or the scores.
-import ./gullies
 import ./records
 import ./rules/attempt { Attempt, bring_back }
 import ./rules/gully { Gully }
@@ -11,13 +10,13 @@ pub const prefix = "attempt/"
 var unsaved = Map<Text, Text>()
 
 // The attempt that the page opened with.
-pub var opening = kept(gullies.all[records.last_opened])
+pub var opening = kept(records.first_shown)
 
 pub fn keep(gully: Gully, attempt: Attempt) {
   require attempt.course == gully.course()
-  claim before Storage.set(_, written, _) { written == prefix + gully.name }
+  claim before Storage.set(_, written, _) { written == prefix + gully.key() }
 
-  (key, text) = (prefix + gully.name, attempt.to_keep())
+  (key, text) = (prefix + gully.key(), attempt.to_keep())
   if Storage.set(:local, key, text) {
     _ = @unsaved.swap_remove(key)
   } else {
@@ -31,7 +30,7 @@ pub fn keep(gully: Gully, attempt: Attempt) {
 pub fn kept(gully: Gully) -> Attempt {
   claim Storage.set never called
 
-  key = prefix + gully.name
+  key = prefix + gully.key()
   text = Storage.get(:local, key) else (@unsaved.get(key) else return Attempt(gully.course()))
   bring_back(gully.course(), text)
 }

@@ -8,12 +8,13 @@ import ./records
 import ./rules/attempt { Attempt }
 import ./rules/course { Course }
 import ./rules/ferns
+import ./rules/gully { Gully }
 import ./rules/scene { Scene }
 import ./rules/swing { swing }
 import ./sound
 import ./words
 
-pub var gully_index = records.last_opened
+pub var gully = records.first_shown
 var attempt = attempts.opening
 
 // While a draft is being tried, the attempt is at that and not at the gully, and nothing is saved.
@@ -25,7 +26,8 @@ pub var excuse: Text? = none
 // The control that the pointer or the focus is on.
 var considered: Control? = none
 
-pub live gully = gullies.all[@gully_index]
+// Its place among the twelve, if it's one of them.
+pub live gully_index = gullies.all.find_where(it => it.key() == @gully.key())
 
 // A draft may have no par.
 pub live par = if @is_trying { inspector.solved?.solution.size } else { some(@gully.par()) }
@@ -44,10 +46,10 @@ pub live missing_footing = if projector.is_rolling {
   ferns.missing_footing(@rest.scene, @course.ferns)
 }
 
-pub live next_index = if @gully_index + 1 < gullies.all.size {
-  some(@gully_index + 1)
+pub live next_gully = if @gully_index is some(index) {
+  if index + 1 < gullies.all.size { some(gullies.all[index + 1]) } else { records.first_unsolved }
 } else {
-  records.first_unsolved
+  none
 }
 
 pub live can_undo = not @attempt.deeds.is_empty()
@@ -86,7 +88,7 @@ pub fn press(control: Control) {
 
   // An arrival empties what's kept, so doing this first makes room for the score.
   keep_attempt()
-  if @is_home and not @is_trying { records.note_arrival(@gully.name, @wriggles) }
+  if @is_home and not @is_trying { records.note_arrival(@gully.key(), @wriggles) }
 }
 
 pub fn take_back() {
@@ -107,19 +109,21 @@ fn keep_attempt() {
   if not @is_trying { attempts.keep(@gully, @attempt) }
 }
 
-fn is_being_played(index: Int) -> Bool { index == @gully_index and not (@is_home or @is_trying) }
+fn is_being_played(chosen: Gully) -> Bool {
+  chosen.key() == @gully.key() and not (@is_home or @is_trying)
+}
 
 // The count that choosing this gully would show.
-pub fn wriggles_in(index: Int) -> Int {
-  if is_being_played(index) { @wriggles } else { attempts.kept(gullies.all[index]).now().wriggles }
+pub fn wriggles_in(chosen: Gully) -> Int {
+  if is_being_played(chosen) { @wriggles } else { attempts.kept(chosen).now().wriggles }
 }
 
 // Choosing the gully that's being played changes nothing, whatever another tab has done in it.
-pub fn open(index: Int) {
-  if is_being_played(index) { return }
-  @gully_index = index
+pub fn open(chosen: Gully) {
+  if is_being_played(chosen) { return }
+  @gully = chosen
   resume()
-  records.note_opening(@gully.name)
+  records.note_opening(@gully.key())
 }
 
 pub fn try_out(drafted: Course) {

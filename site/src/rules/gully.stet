@@ -1,8 +1,12 @@
 import ./animal { Animal, Placement }
+import ./check { Solved }
 import ./course { Course }
-import ./ferns { is_never_home_early, leads_home, solves }
+import ./design { Name }
+import ./faults { is_course_of }
+import ./ferns { is_never_home_early, is_shortest_way, leads_home, solves }
 import ./grid { Cell, Side }
 import ./ground { Ground, cells_marked }
+import ./layout { Layout }
 import ./pose { Move, Part, Pose }
 import ./scene { place }
 import ./wriggle { Rest, settle }
@@ -18,6 +22,7 @@ pub type Gully {
   pub readonly start: Rest,
   pub readonly ferns: Cell,
   pub readonly solution: List<Move>,
+  pub readonly layout: Layout? = none,  // Only one that a player made has this.
 }
   // Each gully comes with a solution that has been replayed under the same rules.
   claim solves(@start.scene, @ferns, @solution)
@@ -26,6 +31,11 @@ pub type Gully {
   claim is_never_home_early(@solution, @start.scene, @ferns)
   // It starts on its back, and level.
   claim @start.scene.animal.placement.turns == 2 and @start.lean is none
+  // A made gully is the one that was drawn, and has no shorter solution than its par.
+  claim if @layout is some(drawn) {
+    is_course_of(Course { start: @start, ferns: @ferns }, drawn)
+      and is_shortest_way(@solution, @start.scene, @ferns)
+  }
 
 pub type Flaw = no_room | restless | unsolved
 
@@ -40,6 +50,18 @@ pub fn Gully.new(plan: Plan) -> Gully fails Flaw {
   if not solves(settled.rest.scene, goal, solution) { fail Flaw.unsolved }
   Gully { name: plan.name, advice: plan.advice, start: settled.rest, ferns: goal, solution }
 }
+
+pub fn Gully.made(name: Name, solved: Solved) -> Gully {
+  claim result.name == name and result.layout == solved.layout
+
+  (start, goal) = (solved.course.start, solved.course.ferns)
+  if not solves(start.scene, goal, solved.solution) { panic("a shortest way doesn't replay") }
+  advice = "Get it on its feet by the ferns."
+  Gully { name, advice, start, ferns: goal, solution: solved.solution, layout: solved.layout }
+}
+
+// What its best and its attempt are saved under. A made gully's name has no part in that.
+pub fn Gully.key(self) -> Text { @layout?.key() else @name }
 
 pub fn Gully.par(self) -> Int { @solution.size }
 pub fn Gully.course(self) -> Course { Course { start: @start, ferns: @ferns } }

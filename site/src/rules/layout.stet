@@ -75,6 +75,14 @@ fn middle_to_origin(facing: Side) -> Int {
   if facing == :right { 2 } else { -1 }
 }
 
+// What a made gully, its best and its attempt are saved under.
+pub fn Layout.key(self) -> Text { json.encode(self) }
+
+// Two made gullies never share a best or an attempt.
+pub proof fn keys_differ(one: Layout, other: Layout) {
+  claim if one.key() == other.key() { json.try_decode<Layout>(one.key()) == one and one == other }
+}
+
 pub fn Layout.width(self) -> Int { @rows[0].size }
 pub fn Layout.height(self) -> Int { @rows.size }
 pub fn Layout.has(self, cell: Cell) -> Bool { is_on(@rows, cell) }

@@ -9,7 +9,7 @@ pub fn award(wriggles: Int, par: Int) -> Int {
 
 expect [5, 6, 8, 9, 90].map(wriggles => award(wriggles, 5)) == [3, 2, 2, 1, 1]
 
-// Gullies are saved by name, so that more can be added between them.
+// Gullies are saved by their keys, so that more can be added between them.
 pub data Progress { fewest: Map<Text, Int> = Map(), last_opened: Text = "" }
 pub Progress is Json
 
@@ -27,4 +27,14 @@ pub fn Progress.record(edit self, gully: Str, wriggles: Int) {
   claim @last_opened == old @last_opened
 
   @fewest[gully] = min(wriggles, @fewest.get(gully) else wriggles)
+}
+
+pub fn Progress.forget(edit self, gully: Str) {
+  claim every name: Text {
+    @fewest.get(name) == if name == gully { none } else { (old @fewest).get(name) }
+  }
+
+  claim @last_opened == old @last_opened
+
+  _ = @fewest.swap_remove(gully)
 }

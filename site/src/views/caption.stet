@@ -22,7 +22,7 @@ pub view Caption(on.choose) {
         <Icon name={icons.pencil}/>"Edit"
       </button>
     } else if game.has_arrived {
-      if game.next_index is some(next) {
+      if game.next_gully is some(next) {
         <button class="primary" autofocus on.click={game.open(next)}>
           "Next gully" <Icon name={icons.arrow_right}/>
         </button>

@@ -34,7 +34,7 @@ pub view Chooser(on.close, on.make) {
             autofocus={index == game.gully_index}
             on.click={
               maker.close()
-              game.open(index)
+              game.open(gully)
               on.close()
             }
           >
@@ -53,9 +53,7 @@ pub view Chooser(on.close, on.make) {
   </Popup>
 }
 
-fn count_wriggles() -> List<Int> {
-  List.filled_by(gullies.all.size, index => game.wriggles_in(index))
-}
+fn count_wriggles() -> List<Int> { gullies.all.map(gully => game.wriggles_in(gully)) }
 
 fn standing(gully: Gully) -> Text {
   best = records.fewest(gully) else return "Par {gully.par()}"
