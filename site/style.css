@@ -35,7 +35,7 @@
 
 .titles { display: flex; flex: 1; flex-wrap: wrap; align-items: baseline; gap: 0 1.5rem; }
 .titles h1 { margin: 0; color: #f6b95f; font-size: 1.3rem; }
-.titles h2 { margin: 0; font-size: 1.05rem; font-weight: 400; }
+.titles h2 { margin: 0; font-size: 1.05rem; font-weight: 400; white-space: pre-wrap; overflow-wrap: anywhere; }
 
 .game > header button { border: none; background: #ffffff1c; color: inherit; box-shadow: none; }
 .game > header button:hover { background: #ffffff38; }
@@ -49,6 +49,11 @@
   overflow: clip;
   container-type: inline-size;
 }
+
+.game > main.waiting { grid-template: none; grid-area: 2 / 1 / -1 / -1; place-items: center; background: var(--sand); }
+
+/* At the bottom, a toast would cover a phone's buttons. */
+.toasts { --toasts-inset: 3.8rem auto auto 0.6rem; }
 
 .picture { overflow: visible; user-select: none; }
 

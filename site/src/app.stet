@@ -1,5 +1,6 @@
 import icons { Drawing, Icon }
 import widgets/shortcuts
+import widgets/toasts
 import ./commands
 import ./game
 import ./gullies
@@ -14,6 +15,7 @@ import ./views/panel { Panel }
 import ./views/stage { Hour, Stage }
 import ./views/starter { Starter }
 import ./views/toolbox { Toolbox }
+import ./visits
 
 // Only a wriggle that's pressed can earn a score, and so no attempt that's kept or brought back
 // can.
@@ -35,7 +37,7 @@ live hour = if game.gully_index is some(index) and not game.is_trying {
 
 // A key that's held down would otherwise run up the count.
 fn hear_key(event: KeyEvent) {
-  if event.repeat { return }
+  if event.repeat or visits.is_waiting { return }
   key = commands.in_latin(event)
   if @is_drawing {
     commands.make(@listener.press(key, commands.in_maker) else return)
@@ -47,7 +49,9 @@ fn hear_key(event: KeyEvent) {
 view Page() {
   <div class="game light" on.keydown={hear_key(event)}>
     <Header/>
-    if @is_drawing {
+    if visits.is_waiting {
+      <main class="waiting"><p role="status">"Checking the gully…"</p></main>
+    } else if @is_drawing {
       <main><Easel/><VerdictCaption/></main>
       <Toolbox/>
     } else {
@@ -62,14 +66,16 @@ view Page() {
     }
     if @overlay == :starter { <Starter on.close={@overlay = none}/> }
     if @overlay == :help { <Help on.close={@overlay = none}/> }
+    <toasts.ToastList/>
   </div>
 }
 
 fn title() -> Text {
+  if visits.is_waiting { return "One moment" }
   if game.is_trying { return "Trying your draft" }
   if maker.is_open { return "Making a gully" }
-  index = game.gully_index else return game.gully.name
-  "{index + 1}. {game.gully.name}"
+  index = game.gully_index else return game.name
+  "{index + 1}. {game.name}"
 }
 
 view Header() {

@@ -11,11 +11,15 @@ import ./rules/ferns
 import ./rules/gully { Gully }
 import ./rules/scene { Scene }
 import ./rules/swing { swing }
+import ./shelf
 import ./sound
 import ./words
 
 pub var gully = records.first_shown
 var attempt = attempts.opening
+
+// If a made gully was last opened, The Brink takes its place, unseen, until that has been checked.
+pub var is_standing_in = shelf.find(records.last_opened) is not none
 
 // While a draft is being tried, the attempt is at that and not at the gully, and nothing is saved.
 pub var is_trying = false
@@ -25,6 +29,13 @@ pub var excuse: Text? = none
 
 // The control that the pointer or the focus is on.
 var considered: Control? = none
+
+// A made gully may have been renamed since it was opened.
+pub live name: Text = if shelf.find(@gully.key()) is some(design) {
+  design.name
+} else {
+  @gully.name
+}
 
 // Its place among the twelve, if it's one of them.
 pub live gully_index = gullies.all.find_where(it => it.key() == @gully.key())
@@ -110,7 +121,7 @@ fn keep_attempt() {
 }
 
 fn is_being_played(chosen: Gully) -> Bool {
-  chosen.key() == @gully.key() and not (@is_home or @is_trying)
+  chosen.key() == @gully.key() and not (@is_home or @is_trying or @is_standing_in)
 }
 
 // The count that choosing this gully would show.
@@ -121,9 +132,14 @@ pub fn wriggles_in(chosen: Gully) -> Int {
 // Choosing the gully that's being played changes nothing, whatever another tab has done in it.
 pub fn open(chosen: Gully) {
   if is_being_played(chosen) { return }
-  @gully = chosen
-  resume()
+  show(chosen)
   records.note_opening(@gully.key())
+}
+
+pub fn show(chosen: Gully) {
+  @gully = chosen
+  @is_standing_in = false
+  resume()
 }
 
 pub fn try_out(drafted: Course) {

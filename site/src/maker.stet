@@ -68,7 +68,6 @@ pub fn start(first: Layout, title: Str) {
   change(first)
   rename(title)
   @tool = :rock
-  open()
 }
 
 pub fn open() {

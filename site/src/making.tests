@@ -36,3 +36,37 @@ pub fn dab(tab: BrowserTab, tool: Str, x: Int, y: Int) {
 }
 
 pub fn verdict_in(tab: BrowserTab) -> Text { text_of(tab, "#verdict") }
+
+pub fn keep_as(tab: BrowserTab, name: Str) {
+  tab.type("Name", name)
+  tab.click("Keep")
+}
+
+// These make and keep the two gullies of the ticket's cases. Their pars are 10 and 2.
+pub fn keep_far_ferns(tab: BrowserTab) {
+  start_draft(tab, "Copy Rolling Stone")
+  dab(tab, "Ferns", 15, 9)
+  keep_as(tab, "Far Ferns")
+}
+
+pub fn keep_nearer_brink(tab: BrowserTab, name: Str) {
+  start_draft(tab, "Copy The Brink")
+  tab.press("q")
+  wait(1s)
+  keep_as(tab, name)
+}
+
+// What the list says of each made gully.
+pub fn yours(tab: BrowserTab) -> List<Text> {
+  tab.click("Gullies")
+  wait(1s)
+  cards = tab.texts(css("#yours .plain"))
+  tab.press("escape")
+  cards
+}
+
+pub fn choose_yours(tab: BrowserTab, name: Str) {
+  tab.click("Gullies")
+  tab.click(css("#yours strong", text: name))
+  wait(1s)
+}

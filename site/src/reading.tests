@@ -17,7 +17,7 @@ pub fn open_gully(number: Int) -> BrowserTab {
 
 pub fn choose(tab: BrowserTab, number: Int) {
   tab.click("Gullies")
-  tab.click(css("li:nth-child({number}) button"))
+  tab.click(css("#twelve li:nth-child({number}) button"))
 }
 
 // Presses each key, and lets the animal come to rest after it.

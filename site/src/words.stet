@@ -108,3 +108,7 @@ pub table describe_sites(has_any: Bool, coverage: Coverage) -> Str {
   true  | :cut_short => "The search was cut short, so there may be more squares than are marked."
   false | :cut_short => "The search was cut short before it found a square with a way home."
 }
+
+pub fn cant_save(name: Str) -> Text {
+  "This browser can't save “{name}”, so it lasts until the page is closed or reloaded. Copy its link to keep it."
+}

@@ -27,7 +27,9 @@ pub view Caption(on.choose) {
           "Next gully" <Icon name={icons.arrow_right}/>
         </button>
       } else {
-        <button class="primary" autofocus on.click={on.choose()}>"All done!"</button>
+        <button class="primary" autofocus on.click={on.choose()}>
+          if game.gully_index is none { "Choose a gully" } else { "All done!" }
+        </button>
       }
     }
   </div>

@@ -4,3 +4,7 @@
 
 .standing { display: flex; align-items: center; justify-content: space-between; }
 .attempt { color: var(--steady); font-weight: 600; }
+
+#yours { margin: 1.2rem 0 0; }
+h3 { margin: 0 0 0.6rem; font: 700 1.15rem var(--font-heading); }
+strong { white-space: pre-wrap; }

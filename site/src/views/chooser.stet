@@ -7,15 +7,14 @@ import ./popup { Popup }
 import ../attempts
 import ../game
 import ../gullies
-import ../maker
 import ../records
+import ../rules/design { Design }
 import ../rules/gully { Gully }
 import ../rules/layout { Layout }
+import ../shelf
+import ../visits
 
 pub view Chooser(on.close, on.make) {
-  var counts = count_wriggles()
-  live other_tabs = storage.watch(attempts.prefix, on.outside_change: @counts = count_wriggles())
-
   <Popup title="Choose a gully" on.close={on.close()}>
     <div class="top">
       <p id="total">
@@ -25,7 +24,7 @@ pub view Chooser(on.close, on.make) {
         <Icon name={icons.pencil}/>"Make a gully"
       </button>
     </div>
-    <Cards>
+    <Cards id="twelve">
       for index, gully in gullies.all key index {
         <li>
           <Card
@@ -33,27 +32,75 @@ pub view Chooser(on.close, on.make) {
             aria-current={index == game.gully_index}
             autofocus={index == game.gully_index}
             on.click={
-              maker.close()
-              game.open(gully)
+              visits.open(gully)
               on.close()
             }
           >
             <strong>"{index + 1}. {gully.name}"</strong>
-            <span class="standing">
-              <small>{standing(gully)}</small>
-              <Fronds earned={records.fronds_for(gully)}/>
-            </span>
-            if @counts[index] > 0 {
-              <small class="attempt">"{@counts[index].with_noun("wriggle", "wriggles")} in"</small>
-            }
+            <Standing gully={gully}/>
           </Card>
         </li>
       }
     </Cards>
+    <YourGullies on.close={on.close()}/>
   </Popup>
 }
 
-fn count_wriggles() -> List<Int> { gullies.all.map(gully => game.wriggles_in(gully)) }
+view YourGullies(on.close) {
+  task find_pars {
+    restart on shelf.designs
+
+    for design in copy shelf.designs { _ = await shelf.solve(design.layout) }
+  }
+
+  <section id="yours" aria-label="Your gullies">
+    <h3>"Your gullies"</h3>
+    if shelf.designs.is_empty() {
+      <p class="muted">"None yet. Make one, or open a friend's link."</p>
+    }
+    <Cards>
+      for design in shelf.designs key design.layout.key() {
+        <MadeGully design={design} on.close={on.close()}/>
+      }
+    </Cards>
+  </section>
+}
+
+view MadeGully(design: Design, on.close) {
+  live gully = shelf.gully_of(design)
+  live is_current = design.layout == game.gully.layout
+
+  <li>
+    <Card
+      layout={design.layout}
+      aria-current={@is_current}
+      autofocus={@is_current}
+      on.click={
+        visits.open_made(design)
+        on.close()
+      }
+    >
+      <strong>{design.name}</strong>
+      if @gully is some(found) { <Standing gully={found}/> } else { <small>"Checking…"</small> }
+    </Card>
+  </li>
+}
+
+view Standing(gully: Gully) {
+  var count = game.wriggles_in(gully)
+  live other_tabs = storage.watch(
+    attempts.prefix + gully.key(),
+    on.outside_change: @count = game.wriggles_in(gully),
+  )
+
+  <span class="standing">
+    <small>{standing(gully)}</small>
+    <Fronds earned={records.fronds_for(gully)}/>
+  </span>
+  if @count > 0 {
+    <small class="attempt">"{@count.with_noun("wriggle", "wriggles")} in"</small>
+  }
+}
 
 fn standing(gully: Gully) -> Text {
   best = records.fewest(gully) else return "Par {gully.par()}"

@@ -4,10 +4,17 @@ import ./popup { Popup }
 import ../gullies
 import ../maker
 import ../rules/layout { Layout, blank_sizes }
+import ../shelf
+import ../visits
 
 pub view Starter(on.close) {
   fn start(layout: Layout, name: Str) {
     maker.start(layout, name)
+    go_on()
+  }
+
+  fn go_on() {
+    visits.open_maker()
     on.close()
   }
 
@@ -15,13 +22,7 @@ pub view Starter(on.close) {
     <Cards>
       if maker.has_draft {
         <li>
-          <Card
-            layout={maker.layout}
-            on.click={
-              maker.open()
-              on.close()
-            }
-          >
+          <Card layout={maker.layout} on.click={go_on()}>
             <strong>"Go on with your draft"</strong>
           </Card>
         </li>
@@ -36,6 +37,13 @@ pub view Starter(on.close) {
         layout = Layout.of(gully.course())
         <li>
           <Card layout={layout} on.click={start(layout, gully.name)}>"Copy {gully.name}"</Card>
+        </li>
+      }
+      for design in shelf.designs key design.layout.key() {
+        <li>
+          <Card layout={design.layout} on.click={start(design.layout, design.name)}>
+            "Copy your “{design.name}”"
+          </Card>
         </li>
       }
     </Cards>

@@ -9,3 +9,6 @@ p { margin: 0; font-size: 0.87rem; line-height: 1.25; }
 
 .actions { display: flex; gap: 0.5rem; }
 .actions button { flex: auto; padding-inline: 0.4rem; touch-action: manipulation; }
+
+form { display: flex; flex-direction: row; gap: 0.5rem; margin: 0; }
+input { flex: 1; min-width: 0; }

@@ -5,7 +5,9 @@ import ./panel { Sidebar }
 import ../game
 import ../inspector
 import ../maker { Tool }
+import ../rules/design { Name, longest_name }
 import ../rules/layout { most_boulders }
+import ../visits
 import ../words
 
 table look_of(tool: Tool) -> (Drawing, Text) {
@@ -42,12 +44,34 @@ pub view Toolbox() {
         <Icon name={icons.play}/>"Try it"
       </button>
     </div>
+    <Keeping/>
     if not maker.is_saved {
       <p class="alert warning" role="alert">
         "This browser can't save the draft, so it lasts until the page is closed or reloaded."
       </p>
     }
   </Sidebar>
+}
+
+view Keeping() {
+  live name = Name.of(maker.name)
+
+  <form on.submit={visits.keep_and_open(@name else return, inspector.solved else return)}>
+    <input
+      aria-label="Name"
+      placeholder="Name it, to keep it"
+      autocomplete="off"
+      aria-invalid={@name is none and not maker.name.is_empty()}
+      value={maker.name}
+      on.input={maker.rename(value)}
+    />
+    <button class="primary" disabled={@name is none or inspector.solved is none}>"Keep"</button>
+  </form>
+  if @name is none and not maker.name.is_empty() {
+    <p class="danger" role="alert">
+      "A name has 1 to {longest_name} characters, and can't be blank."
+    </p>
+  }
 }
 
 fn guidance() -> Text {

@@ -1,0 +1,134 @@
+import test_tabs { BrowserTab, css, open_tab, wait }
+import ./making {
+  choose_yours, dab, keep_as, keep_far_ferns, keep_nearer_brink, open_draft, start_draft,
+  verdict_in, yours,
+}
+import ./reading { choose, open_muted, play, text_of, transform_of }
+import ./rules/drafting { far_ferns, painted }
+
+with test_tabs
+
+test "Far Ferns plays like the twelve, but doesn't count toward their fronds" {
+  set_time_limit(120s)
+  tab = open_muted()
+  tab.set_frame_rate(10)
+  keep_far_ferns(tab)
+  expect text_of(tab, "h2") == "Far Ferns" and text_of(tab, ".score dd") == "0|10|–"
+  play(tab, "q s x s")
+  expect transform_of(tab, ".dinosaur")?.contains("rotate(0.0)") == true
+  expect tab.count(css(".arrived")) == 0
+  play(tab, "r s q q q q w w w x s")
+  expect text_of(tab, ".score dd") == "10|10|10" and tab.count(css(".earned")) == 3
+  tab.click("Choose a gully")
+  expect text_of(tab, "#total") == "0 of 36 fronds"
+    and text_of(tab, "li:nth-child(3) small") == "Par 4"
+  expect text_of(tab, "#yours small") == "Par 10, best 10" and tab.count(css("#yours .earned")) == 3
+}
+
+test "a gully is known by what was drawn, and not by its name" {
+  tab = open_muted()
+  tab.set_frame_rate(10)
+  play(tab, "q q q")
+  keep_nearer_brink(tab, "The Brink")
+  expect text_of(tab, "h2") == "The Brink" and text_of(tab, ".score dd") == "0|2|–"
+  play(tab, "q q")
+  expect text_of(tab, ".score dd") == "2|2|2"
+  choose_yours(tab, "The Brink")
+  play(tab, "x")
+  tab.click("Gullies")
+  expect text_of(tab, "#total") == "3 of 36 fronds"
+  expect tab.texts(css("li small"))[..2] == ["Par 3, best 3", "Par 4"]
+  tab.press("escape")
+
+  name = "Rock & <b>roll</b> #1? é"
+  keep_nearer_brink(tab, name)
+  expect text_of(tab, "h2") == name and yours(tab) == ["{name} Par 2, best 2 1 wriggle in"]
+
+  // One more square of rock makes another gully.
+  start_draft(tab, "Copy your “{name}”")
+  dab(tab, "Rock", 18, 0)
+  tab.click("Keep")
+  expect text_of(tab, ".score dd") == "0|2|–" and yours(tab).size == 2
+}
+
+test "only a draft with a par and a name can be kept, and typing a name plays no key" {
+  tab = open_draft("Copy Rolling Stone")
+  picture = [".dinosaur", ".club", ".head"].map(part => transform_of(tab, part))
+  tab.type("Name", "quarry wash 2 fxz")
+  expect [".dinosaur", ".club", ".head"].map(part => transform_of(tab, part)) == picture
+  expect tab.is_disabled("Undo") and text_of(tab, ".kit [aria-pressed=true]") == "Rock"
+  tab.reload()
+  expect tab.value("Name") == "quarry wash 2 fxz"
+  wait(1s)
+  for name in ["", " ", "a".repeat(31)] {
+    tab.type("Name", name)
+    expect tab.is_disabled("Keep")
+  }
+
+  tab.type("Name", "a".repeat(30))
+  expect tab.is_enabled("Keep")
+  dab(tab, "Erase", 8, 9)
+  expect verdict_in(tab) == "No way home" and tab.is_disabled("Keep") and tab.is_enabled("Try it")
+  tab.press_in("Name", "enter")
+  expect yours(tab) == []
+}
+
+test "a reload comes back to a made gully and its attempt, and shows no other on the way" {
+  tab = open_muted()
+  keep_far_ferns(tab)
+  play(tab, "s q")
+  tab.reload()
+  always(() => ["One moment", "Far Ferns"].has(text_of(tab, "h2")), () => play(tab, "x"))
+  expect text_of(tab, ".score dd") == "2|10|–" and tab.stored(:local, "attempt/The Brink") is none
+
+  // Choosing another while it waits is the end of that.
+  tab.reload()
+  expect tab.is_visible("Checking the gully…")
+  choose(tab, 1)
+  wait(1s)
+  expect text_of(tab, "h2") == "1. The Brink"
+  tab.reload()
+  expect text_of(tab, "h2") == "1. The Brink" and yours(tab) == ["Far Ferns Par 10 2 wriggles in"]
+}
+
+test "two tabs keep each other's gullies, and a spoiled one is dropped alone" {
+  (first, second) = (open_muted(), open_muted())
+  keep_far_ferns(first)
+  keep_nearer_brink(second, "Nearer")
+  third = open_tab("/")
+  for tab in [first, second, third] { expect yours(tab) == ["Far Ferns Par 10", "Nearer Par 2"] }
+
+  choose_yours(third, "Far Ferns")
+  key = prefix + far_ferns().key()
+  text = third.stored(:local, key) else panic("it wasn't kept")
+  third.store(
+    :local,
+    key,
+    each(text.first_bytes(90), text.replace("Far Ferns", ""), text.replace(`"x":15`, `"x":14`)),
+  )
+
+  third.reload()
+  expect text_of(third, "h2") == "1. The Brink" and yours(third) == ["Nearer Par 2"]
+}
+
+test "a save that's been edited to have no way home is dropped" {
+  tab = open_muted()
+  forged = Design { name: "Forged", layout: painted(far_ferns(), 8, 9, :air) }
+  tab.store(:local, prefix + forged.layout.key(), json.encode(forged))
+  tab.store(:local, "progress", json.fill(`{"last_opened":?}`, forged.layout.key()))
+  tab.reload()
+  wait(1s)
+  expect text_of(tab, "h2") == "1. The Brink" and yours(tab) == []
+}
+
+test "if the browser can't save a gully, it says so, and the gully can be played" {
+  tab = open_muted()
+  tab.set_storage_full(true)
+  keep_nearer_brink(tab, "Nearer")
+  expect tab.has_text(css(".toast"), "This browser can't save “Nearer”")
+  play(tab, "q")
+  choose(tab, 2)
+  choose_yours(tab, "Nearer")
+  play(tab, "q")
+  expect text_of(tab, ".commentary").starts_with("On its feet in 2")
+}
