@@ -1,4 +1,5 @@
 import icons { Drawing, Icon }
+import widgets/dialog
 import widgets/shortcuts
 import widgets/toasts
 import ./commands
@@ -7,6 +8,7 @@ import ./gullies
 import ./maker
 import ./records
 import ./settings
+import ./shelf
 import ./views/caption { Caption, VerdictCaption }
 import ./views/chooser { Chooser }
 import ./views/easel { Easel }
@@ -20,6 +22,9 @@ import ./visits
 // Only a wriggle that's pressed can earn a score, and so no attempt that's kept or brought back
 // can.
 claim never uses records.note_arrival except [game.press]
+
+// A made gully is deleted only when the player has said yes.
+claim before shelf.delete(_) { dialog.confirm returned true }
 
 type Overlay = chooser | starter | help
 
@@ -66,6 +71,7 @@ view Page() {
     }
     if @overlay == :starter { <Starter on.close={@overlay = none}/> }
     if @overlay == :help { <Help on.close={@overlay = none}/> }
+    <dialog.ConfirmDialog/>
     <toasts.ToastList/>
   </div>
 }

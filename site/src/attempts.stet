@@ -26,6 +26,13 @@ pub fn keep(gully: Gully, attempt: Attempt) {
   }
 }
 
+pub fn forget(gully_key: Str) {
+  claim before Storage.set(_, written, _) { written == prefix + gully_key }
+
+  _ = Storage.set(:local, prefix + gully_key, none)
+  _ = @unsaved.swap_remove(prefix + gully_key)
+}
+
 // The attempt that was changed last, in any tab, or else a fresh one.
 pub fn kept(gully: Gully) -> Attempt {
   claim Storage.set never called

@@ -77,6 +77,13 @@ task celebrate {
   sound.cheer()
 }
 
+// It may have been deleted in this tab or in another.
+task leave_a_deleted_gully {
+  run while @gully.layout is not none and shelf.find(@gully.key()) is none and not @is_trying
+
+  open(gullies.all[0])
+}
+
 fn after_swing(scene: Scene, control: Control?) -> Scene? {
   swung = swing(scene, (try control).move(scene.animal.pose)) catch _ { return none }
   swung.to

@@ -70,3 +70,10 @@ pub fn choose_yours(tab: BrowserTab, name: Str) {
   tab.click(css("#yours strong", text: name))
   wait(1s)
 }
+
+pub fn delete_yours(tab: BrowserTab, name: Str, answer: Str = "Delete") {
+  tab.click("Gullies")
+  tab.click("Delete {name}")
+  tab.click(css(".confirm-buttons button", text: answer))
+  tab.click("Close")
+}

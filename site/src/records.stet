@@ -23,3 +23,7 @@ pub fn fronds_for(gully: Gully) -> Int {
 pub fn note_arrival(key: Str, wriggles: Int) { @progress.change(it => it.record(key, wriggles)) }
 
 pub fn note_opening(key: Str) { @progress.change(it => it.last_opened = key) }
+
+pub fn forget(key: Str) {
+  if @progress.value.fewest.has(key) { @progress.change(it => it.forget(key)) }
+}

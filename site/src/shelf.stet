@@ -3,6 +3,8 @@
 import json
 import storage
 import widgets/toasts
+import ./attempts
+import ./records
 import ./rules/check { Check, Solved }
 import ./rules/design { Design, Name }
 import ./rules/gully { Gully }
@@ -63,6 +65,11 @@ fn search(layout: Layout) -> Solved? {
 pub fn keep(name: Name, solved: Solved) -> Gully {
   (key, design) = (solved.layout.key(), Design { name, layout: solved.layout })
   @checked[solved.layout] = solved
+
+  // A tab that hadn't heard of an earlier deletion may have gone on saving its play.
+  @saved = read_saved()
+  if find(key) is none { forget_play(key) }
+
   if Storage.set(:local, prefix + key, json.encode(design)) {
     @saved[key] = design
     _ = @unsaved.swap_remove(key)
@@ -72,4 +79,16 @@ pub fn keep(name: Name, solved: Solved) -> Gully {
   }
 
   Gully.made(name, solved)
+}
+
+pub fn delete(key: Str) {
+  _ = Storage.set(:local, prefix + key, none)
+  _ = @saved.swap_remove(key)
+  _ = @unsaved.swap_remove(key)
+  forget_play(key)
+}
+
+fn forget_play(key: Str) {
+  attempts.forget(key)
+  records.forget(key)
 }

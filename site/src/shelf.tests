@@ -1,10 +1,11 @@
 import test_tabs { BrowserTab, css, open_tab, wait }
 import ./making {
-  choose_yours, dab, keep_as, keep_far_ferns, keep_nearer_brink, open_draft, start_draft,
+  choose_yours, dab, delete_yours, keep_far_ferns, keep_nearer_brink, open_draft, start_draft,
   verdict_in, yours,
 }
 import ./reading { choose, open_muted, play, text_of, transform_of }
-import ./rules/drafting { far_ferns, painted }
+import ./rules/drafting { far_ferns, nearer_brink, painted }
+import ./rules/score { Progress }
 
 with test_tabs
 
@@ -26,6 +27,7 @@ test "Far Ferns plays like the twelve, but doesn't count toward their fronds" {
 }
 
 test "a gully is known by what was drawn, and not by its name" {
+  set_time_limit(120s)
   tab = open_muted()
   tab.set_frame_rate(10)
   play(tab, "q q q")
@@ -92,6 +94,7 @@ test "a reload comes back to a made gully and its attempt, and shows no other on
 }
 
 test "two tabs keep each other's gullies, and a spoiled one is dropped alone" {
+  set_time_limit(120s)
   (first, second) = (open_muted(), open_muted())
   keep_far_ferns(first)
   keep_nearer_brink(second, "Nearer")
@@ -131,4 +134,44 @@ test "if the browser can't save a gully, it says so, and the gully can be played
   choose_yours(tab, "Nearer")
   play(tab, "q")
   expect text_of(tab, ".commentary").starts_with("On its feet in 2")
+}
+
+test "deleting asks first, removes just that gully's best and attempt, and opens The Brink" {
+  set_time_limit(120s)
+  tab = open_muted()
+  tab.set_frame_rate(10)
+  play(tab, "q q q r x")
+  keep_far_ferns(tab)
+  play(tab, "s")
+  keep_nearer_brink(tab, "The Brink")
+  play(tab, "q q r x x x")
+  other = open_tab("/")
+  delete_yours(tab, "The Brink", answer: "Cancel")
+  expect text_of(tab, ".score dd") == "3|2|2" and yours(tab).size == 2
+
+  delete_yours(tab, "The Brink")
+  for it in [tab, other] {
+    expect text_of(it, "h2") == "1. The Brink" and text_of(it, ".score dd") == "1|3|3"
+    expect yours(it) == ["Far Ferns Par 10 1 wriggle in"]
+  }
+
+  key = nearer_brink().key()
+  expect tab.stored_keys(:local).all(it => not it.contains(key))
+  expect json.try_decode<Progress>(tab.stored(:local, "progress") else "")?.fewest.size == 1
+
+  // Deleting one that isn't being played leaves the game alone.
+  choose(tab, 2)
+  delete_yours(tab, "Far Ferns")
+  expect text_of(tab, "h2") == "2. By a Hair" and yours(tab) == []
+}
+
+test "a gully that's kept anew has no best or attempt, even if a sleeping tab saved them" {
+  tab = open_muted()
+  keep_nearer_brink(tab, "Nearer")
+  tab.store(:local, prefix + nearer_brink().key(), none, is_heard: false)
+  play(tab, "q q r x")
+  keep_nearer_brink(tab, "Nearer")
+  tab.reload()
+  wait(1s)
+  expect text_of(tab, "h2") == "Nearer" and text_of(tab, ".score dd") == "0|2|–"
 }

@@ -1,6 +1,7 @@
 // The list of gullies, with the player's best and unfinished attempt in each.
 import icons { Icon }
 import storage
+import widgets/dialog
 import ./cards { Card, Cards }
 import ./fronds { Fronds }
 import ./popup { Popup }
@@ -53,7 +54,7 @@ view YourGullies(on.close) {
     for design in copy shelf.designs { _ = await shelf.solve(design.layout) }
   }
 
-  <section id="yours" aria-label="Your gullies">
+  <section id="yours" tabindex="-1" aria-label="Your gullies">
     <h3>"Your gullies"</h3>
     if shelf.designs.is_empty() {
       <p class="muted">"None yet. Make one, or open a friend's link."</p>
@@ -70,7 +71,7 @@ view MadeGully(design: Design, on.close) {
   live gully = shelf.gully_of(design)
   live is_current = design.layout == game.gully.layout
 
-  <li>
+  <li class="made">
     <Card
       layout={design.layout}
       aria-current={@is_current}
@@ -83,7 +84,25 @@ view MadeGully(design: Design, on.close) {
       <strong>{design.name}</strong>
       if @gully is some(found) { <Standing gully={found}/> } else { <small>"Checking…"</small> }
     </Card>
+    <div class="chores">
+      <button
+        class="ghost small"
+        aria-label="Delete {design.name}"
+        on.click={ask_to_delete(design)}
+      >
+        <Icon name={icons.trash_2}/>"Delete"
+      </button>
+    </div>
   </li>
+}
+
+action ask_to_delete(design: Design) {
+  skip if running
+
+  (question, loss) = ("Delete “{design.name}”?", "Its best and its attempt go too.")
+  if await dialog.confirm(question, detail: loss, accept: "Delete", is_destructive: true) {
+    shelf.delete(design.layout.key())
+  }
 }
 
 view Standing(gully: Gully) {
