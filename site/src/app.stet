@@ -1,4 +1,5 @@
 import icons { Drawing, Icon }
+import router
 import widgets/dialog
 import widgets/shortcuts
 import widgets/toasts
@@ -38,6 +39,15 @@ live hour = if game.gully_index is some(index) and not game.is_trying {
   Hour.all[index * Hour.all.size / gullies.all.size]
 } else {
   Hour.noon
+}
+
+// A link may also be pasted into a tab that's open.
+task follow_the_address {
+  restart on router.fragment()
+
+  if router.fragment().is_empty() { return visits.open_usual() }
+  @overlay = none
+  visits.follow_link(router.fragment())
 }
 
 // A key that's held down would otherwise run up the count.

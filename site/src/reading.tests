@@ -54,3 +54,7 @@ fn first_corner(outline: Str) -> (Int, Int) {
   numbers = outline.cut('L').0.words().list().filter_map(word => word.to_float())
   (numbers[0].round().to_int_clamped(-9, 99), numbers[1].round().to_int_clamped(-9, 99))
 }
+
+pub fn all_stored(tab: BrowserTab) -> List<(Text, Text?)> {
+  tab.stored_keys(:local).map(key => (key, tab.stored(:local, key)))
+}

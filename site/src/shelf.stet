@@ -81,6 +81,13 @@ pub fn keep(name: Name, solved: Solved) -> Gully {
   Gully.made(name, solved)
 }
 
+// One that's already there keeps its name.
+pub fn add(name: Name, solved: Solved) -> Gully {
+  @saved = read_saved()
+  there = find(solved.layout.key()) else return keep(name, solved)
+  Gully.made(there.name, solved)
+}
+
 pub fn delete(key: Str) {
   _ = Storage.set(:local, prefix + key, none)
   _ = @saved.swap_remove(key)

@@ -1,12 +1,8 @@
-import test_tabs { BrowserTab, css }
+import test_tabs { css }
 import ./making { dab, open_draft, start_draft, verdict_in }
-import ./reading { choose, open_muted, play, text_of, transform_of }
+import ./reading { all_stored, choose, open_muted, play, text_of, transform_of }
 
 with test_tabs
-
-fn all_stored(tab: BrowserTab) -> List<(Text, Text?)> {
-  tab.stored_keys(:local).map(key => (key, tab.stored(:local, key)))
-}
 
 test "a try has hints and Undo, saves nothing, and leaves the gully's own attempt alone" {
   tab = open_muted()

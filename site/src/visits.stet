@@ -1,15 +1,18 @@
 // Goes to a gully. A made one has to be checked first, which can take a while.
+import browser
+import router
 import widgets/toasts
 import ./game
 import ./gullies
 import ./maker
 import ./records
 import ./rules/check { Solved }
-import ./rules/design { Design, Name }
+import ./rules/design { Design, Name, read_link }
 import ./rules/gully { Gully }
 import ./shelf
+import ./words
 
-type Destination = usual | made(Design)
+type Destination = usual | made(Design) | link(Text)
 
 pub live is_waiting = travel.running
 
@@ -35,18 +38,36 @@ fn arrive(gully: Gully) {
   game.open(gully)
 }
 
-task begin {
-  if not maker.is_open { travel(:usual) }
+pub fn link_to(design: Design) -> Text { "{window.origin}{own_address()}#{design.to_link()}" }
+
+fn own_address() -> Text { router.url.cut('#').0 }
+
+// The link leaves the address, or a reload would open it again.
+pub fn follow_link(link: Str) {
+  travel(:link(link))
+  router.replace(Href.on_this_site(own_address()) else "/")
+}
+
+pub fn open_usual() {
+  if game.is_standing_in and not (maker.is_open or travel.running) { travel(:usual) }
 }
 
 action travel(destination: Destination) {
   restart if running
 
-  if destination is :made(design) and await checked(design) is some(gully) {
-    arrive(gully)
-  } else {
-    await return_to_usual()
+  match destination {
+    :usual => {}
+    :made(design) => if await checked(design) is some(gully) { return arrive(gully) }
+    :link(link) => {
+      if read_link(link) is some(design) and await shelf.solve(design.layout) is some(solved) {
+        return arrive(shelf.add(design.name, solved))
+      }
+
+      toasts.show(words.bad_link, kind: :error, duration: 0s)
+    }
   }
+
+  await return_to_usual()
 }
 
 // That's the one that was last opened. Going back to it saves nothing.

@@ -112,3 +112,6 @@ pub table describe_sites(has_any: Bool, coverage: Coverage) -> Str {
 pub fn cant_save(name: Str) -> Text {
   "This browser can't save “{name}”, so it lasts until the page is closed or reloaded. Copy its link to keep it."
 }
+
+pub const bad_link =
+  "That link can't be opened. It's cut short, or holds a gully that the maker wouldn't keep."

@@ -24,6 +24,40 @@ test "a made gully's key depends on all that was drawn, and not on its name" {
   expect Set.of(layouts.map(layout => layout.key())).size == layouts.size
 }
 
+test "a link reads back, and is refused if it's cut off anywhere" {
+  // These end at each of the three places in a group of base 64.
+  design = Design {
+    name: each("Far Ferns", "Far Ferns!", "Rock & <b>roll</b> #1? é🦕"),
+    layout: far_ferns(),
+  }
+
+  link = design.to_link()
+  expect read_link(link) == design
+  for size in 0..link.size { expect read_link(link[..size]) is none }
+}
+
+test "a link is refused if it holds what the maker couldn't have drawn" {
+  text = json.encode(Design { name: "Far Ferns", layout: far_ferns() })
+  sky = `"...................."`
+  (from, to) = each(
+    (".######.o......", ".######.ooooooo"),
+    ("o.....", "x....."),
+    ("o.....", "o...."),
+    ("[" + sky + ",", "[" + sky + "," + sky + ","),
+    (`"x":15`, `"x":20`),
+    (`"x":3`, `"x":-1`),
+    (`"tail":8`, `"tail":7`),
+    (`"tail":8`, `"tail":10`),
+    (`"hind_leg":2`, `"hind_leg":0`),
+    ("Far Ferns", ""),
+    ("Far Ferns", "a".repeat(31)),
+    ("Far Ferns", `Far\nFerns`),
+  )
+
+  expect text.contains(from)
+  expect read_link(link_prefix + codec.base64_url(text.replace(from, to))) is none
+}
+
 // If this changed, players would lose their made gullies.
 test "a key is spelled as it always has been" {
   rows = List.filled(12, `"...................."`).join(",")

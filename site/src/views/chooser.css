@@ -11,4 +11,5 @@ strong { white-space: pre-wrap; }
 #yours:focus { outline: none; }
 .made { display: grid; grid-template: 1fr auto / 100%; gap: 0.2rem; }
 .chores { display: flex; flex-wrap: wrap; justify-content: space-between; }
+.chores small, .chores input { width: 100%; }
 .chores button { padding-inline: 0.3rem; }

@@ -67,9 +67,21 @@ view YourGullies(on.close) {
   </section>
 }
 
+data Sharing { name: Text, link: Text, is_copied: Bool }
+
 view MadeGully(design: Design, on.close) {
   live gully = shelf.gully_of(design)
   live is_current = design.layout == game.gully.layout
+
+  // Once it's been asked for, the link is shown too, in case the browser won't copy it.
+  var sharing: Sharing? = none
+
+  action copy_link() {
+    skip if running
+
+    link = visits.link_to(design)
+    @sharing = Sharing { name: design.name, link, is_copied: await Clipboard.write(link) }
+  }
 
   <li class="made">
     <Card
@@ -87,11 +99,24 @@ view MadeGully(design: Design, on.close) {
     <div class="chores">
       <button
         class="ghost small"
+        aria-label="Copy the link to {design.name}"
+        on.click={copy_link()}
+      >
+        <Icon name={icons.link}/>"Copy link"
+      </button>
+      <button
+        class="ghost small"
         aria-label="Delete {design.name}"
         on.click={ask_to_delete(design)}
       >
         <Icon name={icons.trash_2}/>"Delete"
       </button>
+      if @sharing is some(shared) and shared.name == design.name {
+        <small role="status">
+          if shared.is_copied { "Copied." } else { "Copy it from here:" }
+        </small>
+        <input readonly aria-label="Link to {design.name}" value={shared.link}/>
+      }
     </div>
   </li>
 }

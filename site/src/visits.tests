@@ -1,0 +1,132 @@
+import codec
+import json
+import test_tabs { BrowserTab, css, open_blank_tab, wait }
+import ./making { delete_yours, keep_far_ferns, keep_nearer_brink, open_draft, yours }
+import ./reading { all_stored, choose, open_muted, play, text_of }
+import ./rules/drafting { far_ferns, nearer_brink, painted }
+
+with test_tabs
+
+const far = Design { name: "Far Ferns", layout: far_ferns() }
+
+// The link that the list copies, from its path on.
+fn copied_link(tab: BrowserTab, name: Str) -> Text {
+  tab.click("Gullies")
+  tab.click("Copy the link to {name}")
+  link = tab.copied() else panic("nothing was copied")
+  expect tab.value("Link to {name}") == link and link.starts_with("http")
+  "/#" + (link.cut_text("/#").1 else panic("it has no gully"))
+}
+
+fn friends_tab() -> BrowserTab {
+  tab = open_blank_tab(browser: "friend")
+  tab.store(:local, "has-sound", "false")
+  tab
+}
+
+fn follow(tab: BrowserTab, link: Str) {
+  tab.visit(link)
+  wait(1s)
+}
+
+fn edited_link(from: Str, to: Str) -> Text {
+  text = json.encode(far)
+  expect text.contains(from)
+  "/#gully=" + codec.base64_url(text.replace(from, to))
+}
+
+test "a link adds its gully in another browser, with no score, and only once" {
+  set_time_limit(120s)
+  sender = open_muted()
+  sender.set_frame_rate(10)
+  keep_far_ferns(sender)
+  play(sender, "s q q q q w w w x s r x")
+  link = copied_link(sender, "Far Ferns")
+
+  tab = friends_tab()
+  follow(tab, link)
+  expect text_of(tab, "h2") == "Far Ferns" and text_of(tab, ".score dd") == "0|10|–"
+  play(tab, "h")
+  expect text_of(tab, ".commentary").ends_with("The ferns are 10 wriggles away.")
+  play(tab, "s q")
+  follow(tab, link)
+  expect text_of(tab, "#wriggles") == "2" and yours(tab) == ["Far Ferns Par 10 2 wriggles in"]
+  choose(tab, 1)
+  tab.reload()
+  wait(1s)
+  expect text_of(tab, "h2") == "1. The Brink" and tab.address() == "/"
+
+  delete_yours(tab, "Far Ferns")
+  follow(tab, link)
+  expect text_of(tab, "h2") == "Far Ferns" and text_of(tab, "#wriggles") == "0"
+}
+
+test "a link gives its name exactly, as plain text, but doesn't rename a gully that's there" {
+  name = "Rock & <b>roll</b> #1? é"
+  sender = open_muted()
+  keep_nearer_brink(sender, name)
+  play(sender, "q q")
+  tab = friends_tab()
+  follow(tab, copied_link(sender, name))
+  expect text_of(tab, "h2") == name and tab.count(css("b")) == 0
+
+  // The sender's list is still open.
+  follow(sender, "/#" + Design { name: "Another", layout: nearer_brink() }.to_link())
+  expect text_of(sender, "h2") == name and text_of(sender, ".score dd") == "0|2|2"
+}
+
+test "a link that's cut short, or that the maker wouldn't keep, is refused and saves nothing" {
+  whole = "/#" + far.to_link()
+  link = each(
+    whole[..whole.size - 1],
+    whole[..200],
+    "/#gully=",
+    "/#gully=%E0%A4%A",
+    "/#" + Design { ..far, layout: painted(far.layout, 8, 9, :air) }.to_link(),
+    "/#" + Design { ..far, layout: painted(far.layout, 15, 2, :boulder) }.to_link(),
+    edited_link(".######.o.....", ".######ooooooo"),
+  )
+
+  tab = friends_tab()
+  before = all_stored(tab)
+  follow(tab, link)
+  expect text_of(tab, ".toast").starts_with("That link can't be opened.")
+  expect all_stored(tab) == before and yours(tab) == []
+  play(tab, "q")
+  expect text_of(tab, "h2") == "1. The Brink" and text_of(tab, "#wriggles") == "1"
+}
+
+test "after a refused link, the usual gully opens, even if that's a made one" {
+  sender = open_muted()
+  keep_nearer_brink(sender, "Nearer")
+  play(sender, "x")
+  before = all_stored(sender)
+  tab = open_blank_tab()
+  follow(tab, "/#gully=e30")
+  expect text_of(tab, "h2") == "Nearer" and text_of(tab, "#wriggles") == "1"
+  expect tab.count(css(".toast")) == 1 and all_stored(tab) == before
+}
+
+test "a par, a solution or a score that's written into a link counts for nothing" {
+  tab = friends_tab()
+  follow(tab, edited_link(`"name":`, `"par":1,"best":1,"solution":[],"name":`))
+  expect text_of(tab, "h2") == "Far Ferns" and text_of(tab, ".score dd") == "0|10|–"
+}
+
+test "a link that's opened in the maker leaves the draft as it was" {
+  tab = open_draft("Blank, 32 by 18")
+  draft = tab.stored(:local, "draft")
+  tab.click("Try it")
+  follow(tab, "/#" + far.to_link())
+  expect text_of(tab, "h2") == "Far Ferns" and tab.stored(:local, "draft") == draft
+}
+
+test "if the browser can't save, a link still opens, and can be passed on" {
+  tab = friends_tab()
+  tab.set_storage_full(true)
+  follow(tab, "/#" + far.to_link())
+  expect tab.has_text(css(".toast"), "This browser can't save “Far Ferns”")
+  play(tab, "s")
+  expect text_of(tab, ".score dd") == "1|10|–"
+  expect copied_link(tab, "Far Ferns") == "/#" + far.to_link()
+}
