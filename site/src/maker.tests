@@ -120,3 +120,10 @@ test "zoomed in on a phone, a finger can paint just (29, 0), and just (12, 16), 
   expect after.filter(it => not before.has(it)) == [(29, 0), (12, 16)]
   expect after.size == before.size + 2
 }
+
+test "the help explains the maker, and lists its keys" {
+  tab = open_draft("Copy The Brink")
+  tab.click("Help")
+  expect tab.has_text(css("dialog"), "The arrows move, and Space uses the tool.")
+  expect tab.has_text(css("dl.shortcuts"), "Turn round")
+}

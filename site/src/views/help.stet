@@ -4,12 +4,19 @@ import ./marks { BalancePoint, Squares }
 import ./popup { Popup }
 import ../commands
 import ../drawing/figure { Figure }
+import ../game
+import ../maker
 import ../rules/animal { Animal, Placement, club_weight, head_weight }
 import ../rules/grid { Cell }
+import ../rules/layout { most_boulders }
 import ../rules/pose { Pose }
 import ../rules/score { wriggles_to_spare }
 
 pub view Help(on.close) {
+  task show_what_applies {
+    if maker.is_open and not game.is_trying { Window.scroll_to("making") }
+  }
+
   <Popup title="How to play" on.close={on.close()}>
     <div class="help">
       <div>
@@ -17,6 +24,11 @@ pub view Help(on.close) {
         <Rules/>
       </div>
       <shortcuts.Sheet commands={commands.all}/>
+    </div>
+    <h3 id="making">"Making a gully"</h3>
+    <div class="help">
+      <div><Making/></div>
+      <shortcuts.Sheet commands={commands.in_maker}/>
     </div>
   </Popup>
 }
@@ -50,6 +62,31 @@ view Rules() {
   </Rule>
   <Rule title="Par is the fewest wriggles possible.">
     "Match it for three fronds, or come within {wriggles_to_spare} for two. Undo and hints are free."
+  </Rule>
+  <Rule title="Zoom with the + and − buttons.">"The picture then follows the animal."</Rule>
+}
+
+view Making() {
+  <Rule title="Choose Gullies, and then Make a gully.">
+    "Start from a blank or a copy. Your draft is saved as you go, and Undo takes back a stroke."
+  </Rule>
+  <Rule title="Pick a tool, and press or drag on the picture.">
+    "Paint and erase rock, and place the ferns, the animal and up to {most_boulders} boulders. "
+    "The wriggle buttons set its pose. On a small screen, zoom in, and move about with Pan."
+  </Rule>
+  <Rule title="With a keyboard, Tab to the picture.">
+    "The arrows move, and Space uses the tool. Hold Shift to use it as you move."
+  </Rule>
+  <Rule title="The verdict is under the picture.">
+    "Red squares show what's at fault. Once there are none, you can try the draft, and it gets a "
+    "par if it has a way home."
+  </Rule>
+  <Rule title="Pick Ferns to find a way home.">
+    "Each square that would give one is marked with its par."
+  </Rule>
+  <Rule title="Name a draft that has a par, and keep it.">
+    "It's listed under Your gullies, where you can copy a link for a friend, or delete it. The link "
+    "holds the whole gully, and none of your scores."
   </Rule>
 }
 
