@@ -1,8 +1,10 @@
 // Keeps each gully's attempt in the browser. Each has its own key, so a spoiled one, or another
 // tab's save, can't harm the others or the scores.
+import widgets/toasts
 import ./records
 import ./rules/attempt { Attempt, bring_back }
 import ./rules/gully { Gully }
+import ./words
 
 pub const prefix = "attempt/"
 
@@ -22,6 +24,10 @@ pub fn keep(gully: Gully, attempt: Attempt) {
   } else {
     // An earlier state mustn't come back in place of this one.
     _ = Storage.set(:local, key, none)
+    if gully.layout is not none and not @unsaved.has(key) {
+      toasts.show(words.cant_save_attempt, kind: :warning)
+    }
+
     @unsaved[key] = text
   }
 }

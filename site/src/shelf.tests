@@ -175,3 +175,14 @@ test "a gully that's kept anew has no best or attempt, even if a sleeping tab sa
   wait(1s)
   expect text_of(tab, "h2") == "Nearer" and text_of(tab, ".score dd") == "0|2|–"
 }
+
+test "if the browser can't save an attempt at a made gully, it says so once" {
+  tab = open_muted()
+  keep_nearer_brink(tab, "Nearer")
+  play(tab, "x")
+  tab.set_storage_full(true)
+  tab.press("x")
+  tab.press("x")
+  expect tab.count(css(".toast"), showing: "can't save your attempt") == 1
+  expect text_of(tab, "#wriggles") == "3"
+}

@@ -113,5 +113,7 @@ pub fn cant_save(name: Str) -> Text {
   "This browser can't save “{name}”, so it lasts until the page is closed or reloaded. Copy its link to keep it."
 }
 
+pub const cant_save_attempt = "This browser can't save your attempt, but you can play on."
+
 pub const bad_link =
   "That link can't be opened. It's cut short, or holds a gully that the maker wouldn't keep."
