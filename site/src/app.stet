@@ -9,7 +9,6 @@ import ./gullies
 import ./maker
 import ./records
 import ./settings
-import ./shelf
 import ./views/caption { Caption, VerdictCaption }
 import ./views/chooser { Chooser }
 import ./views/easel { Easel }
@@ -23,9 +22,6 @@ import ./visits
 // Only a wriggle that's pressed can earn a score, and so no attempt that's kept or brought back
 // can.
 claim never uses records.note_arrival except [game.press]
-
-// A made gully is deleted only when the player has said yes.
-claim before shelf.delete(_) { dialog.confirm returned true }
 
 type Overlay = chooser | starter | help
 

@@ -2,6 +2,7 @@
 // save, can't harm the others.
 import json
 import storage
+import widgets/dialog
 import widgets/toasts
 import ./attempts
 import ./records
@@ -88,7 +89,13 @@ pub fn add(name: Name, solved: Solved) -> Gully {
   Gully.made(there.name, solved)
 }
 
-pub fn delete(key: Str) {
+pub fn delete_if_confirmed(design: Design) {
+  (question, loss) = ("Delete “{design.name}”?", "Its best and its attempt go too.")
+  if not await dialog.confirm(question, detail: loss, accept: "Delete", is_destructive: true) {
+    return
+  }
+
+  key = design.layout.key()
   _ = Storage.set(:local, prefix + key, none)
   _ = @saved.swap_remove(key)
   _ = @unsaved.swap_remove(key)

@@ -1,7 +1,6 @@
 // The list of gullies, with the player's best and unfinished attempt in each.
 import icons { Icon }
 import storage
-import widgets/dialog
 import ./cards { Card, Cards }
 import ./fronds { Fronds }
 import ./popup { Popup }
@@ -107,7 +106,7 @@ view MadeGully(design: Design, on.close) {
       <button
         class="ghost small"
         aria-label="Delete {design.name}"
-        on.click={ask_to_delete(design)}
+        on.click={await shelf.delete_if_confirmed(design)}
       >
         <Icon name={icons.trash_2}/>"Delete"
       </button>
@@ -119,15 +118,6 @@ view MadeGully(design: Design, on.close) {
       }
     </div>
   </li>
-}
-
-action ask_to_delete(design: Design) {
-  skip if running
-
-  (question, loss) = ("Delete “{design.name}”?", "Its best and its attempt go too.")
-  if await dialog.confirm(question, detail: loss, accept: "Delete", is_destructive: true) {
-    shelf.delete(design.layout.key())
-  }
 }
 
 view Standing(gully: Gully) {
