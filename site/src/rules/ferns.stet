@@ -41,6 +41,10 @@ pub fn near_feet(scene: Scene) -> List<Cell> {
   (hind, front) = (scene.animal.tip(:hind_leg), scene.animal.tip(:front_leg))
   var cells = List<Cell>()
   for x in min(hind.x, front.x) - reach..=max(hind.x, front.x) + reach {
+    invariant every cell: Cell {
+      cells.has(cell) == (cell.y == hind.y and min(hind.x, front.x) - reach <= cell.x < x)
+    }
+
     cells.push(Cell(x, hind.y))
   }
 

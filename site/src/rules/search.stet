@@ -49,6 +49,9 @@ pub type Search {
   claim has_all_seen(@trail, @seen)
   claim has_all_settled(@trail, @settled, @start)
 
+// How many leads it has followed up.
+spec fn Search.done(self) -> Int { @trail.size - @leads.size }
+
 pub fn Search.new(start: Scene, goal: Cell) -> Search {
   claim result.start == start and result.goal == goal
 
@@ -69,6 +72,8 @@ pub fn Search.new(start: Scene, goal: Cell) -> Search {
 pub fn Search.advance(edit self) -> Finding? {
   claim if result is some(finding) { finding.is_true_of(@start, @goal) }
   claim @start == old @start and @goal == old @goal
+  claim @done() <= old @done() + 1 and @done() <= (old @trail).size
+  claim every i, lead in old @trail { i < @trail.size and @trail[i] == lead }
 
   spec done = @trail.size - @leads.size
   proof no_way_is_missed(@trail, done, @start, @goal)
