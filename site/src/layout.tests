@@ -1,4 +1,5 @@
 import test_tabs { BoundingBox, BrowserTab, css }
+import ./making { dab, open_draft }
 import ./reading { open_gully, open_muted, play, text_of }
 
 with test_tabs
@@ -75,6 +76,20 @@ test "two quick presses of an arrow wriggle, and don't zoom" {
   before = square_width(tab)
   tab.double_click(css(".handle-front_leg"))
   expect text_of(tab, "#wriggles") == "1" and square_width(tab) == before
+}
+
+test "in any window, the maker fits, and its longest verdict leaves the picture in view" {
+  set_time_limit(120s)
+  tab = open_draft("Copy The Brink")
+  dab(tab, "Rock", 6, 3)
+  for (width, height) in windows {
+    tab.resize(width, height)
+    expect not tab.overflows_horizontally(css("html"))
+    expect is_within(box_of(tab, ".picture"), box_of(tab, "main"))
+    for cover in [".caption", ".zoomable-buttons"] {
+      expect not box_of(tab, cover).overlaps(box_of(tab, ".picture"))
+    }
+  }
 }
 
 fn square_width(tab: BrowserTab) -> F64 {

@@ -127,3 +127,8 @@ test "the help explains the maker, and lists its keys" {
   expect tab.has_text(css("dialog"), "The arrows move, and Space uses the tool.")
   expect tab.has_text(css("dl.shortcuts"), "Turn round")
 }
+
+test "random clicks and reloads in the maker don't break it" {
+  set_time_limit(120s)
+  open_draft("Copy The Brink").run_random_steps(60)
+}
