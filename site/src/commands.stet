@@ -26,6 +26,8 @@ fn wriggle_command(control: Control) -> Command<Order> {
 // A key that types a sign, or a letter of another alphabet, acts as the key in its place on a US
 // keyboard.
 pub fn in_latin(event: KeyEvent) -> KeyEvent {
+  // On some keyboards, the row that picks the maker's tools types digits only with Shift.
+  if event.code.strip_prefix("Digit") is some(digit) { return KeyEvent { ..event, key: digit } }
   place = event.code.strip_prefix("Key") else return event
   for typed in event.key.chars {
     if not (unicode.is_punctuation_or_symbol(typed) or is_of_another_alphabet(typed)) {
@@ -35,6 +37,9 @@ pub fn in_latin(event: KeyEvent) -> KeyEvent {
 
   KeyEvent { ..event, key: place.lower_ascii() }
 }
+
+expect in_latin(KeyEvent { key: ";", code: "KeyQ" }).key == "q"
+expect in_latin(KeyEvent { key: "&", code: "Digit1" }).key == "1"
 
 // Some alphabets, such as Thai, write their vowels as marks, which have keys of their own.
 fn is_of_another_alphabet(letter: Char) -> Bool {
