@@ -14,7 +14,11 @@ A key that types a Latin letter goes by that letter. One that types a sign, a le
 alphabet or one of its vowel marks acts as the key in its place on a US keyboard. Typing a name
 never plays a key.
 
-The buttons above the picture zoom it, as does a pinch. In play, the zoom follows the animal.
+The buttons above the picture zoom it, up to eight times. In play, the zoom follows the animal. A
+drag moves the picture and a pinch zooms it, which in the maker needs the Pan tool.
+
+To make a gully, choose Gullies, and then Make a gully. Keys 1 to 6 pick a tool, by their places.
+The arrows move about the picture, and Space uses the tool. Help has the rest.
 
 It's a page of HTML and SVG, written in Stet. Stet's pages are experimental, and this one has only
 been tried in Chromium. It needs Node 22.15 or later to build.
@@ -78,7 +82,7 @@ been tried in Chromium. It needs Node 22.15 or later to build.
 ## Making a gully
 
 - A draft is a copy of any gully, or blank at 20 by 12 or 32 by 18. A blank one has no rock, and has
-  the animal and the ferns on its floor. It can have up to six boulders. Rock and a boulder replace
+  the animal and the ferns on its floor. Six boulders is the most. Rock and a boulder replace
   each other, and the eraser takes either. The animal lies on its back, in any resting pose.
 - Undo takes back a stroke, a change of pose, or the start of a new draft, but not the name. The
   browser keeps the draft that any tab changed last, without its Undo. A tab that's reloaded in the
@@ -99,12 +103,14 @@ been tried in Chromium. It needs Node 22.15 or later to build.
 - Deleting one asks first, and removes its best and attempt. Any tab that's playing it opens The
   Brink.
 - Each is saved under its own key, so tabs keep each other's, and a damaged one is dropped alone. If
-  the browser can't save one, the page says so, and it lasts until the page is closed or reloaded.
+  the browser can't save one, its attempt or the draft, the page says so, and that lasts until the
+  page is closed or reloaded.
 - A link holds a gully and its name after the #, and no score. Opening it adds the gully and plays
   it. One that's already there keeps its name, best and attempt. If the link is cut short, or holds
   what the maker wouldn't keep, the page says so, saves nothing, and opens the usual gully.
 - No save or link holds a par or a solution. Each page searches for them again, before it plays the
-  gully or lists its par.
+  gully or lists its par. On a desktop that takes under a second for a gully like the twelve, and
+  about eight for 10,000 positions. The page stays responsive meanwhile.
 
 These must always hold:
 
@@ -144,8 +150,8 @@ that it doesn't panic. Every proof stops at the rules' answer, and none says wha
   lean short of 89°. That this is one degree on from the tilt that's drawn is only tested.
 - **No gully can be made unless its solution gets the animal home on its last move, and no sooner,**
   as the rules above define that, with no move refused, by the same `wriggle` that the page calls.
-  The replay itself is a check that runs each time a gully is made, which is while the page is
-  built.
+  The replay itself is a check that runs each time a gully is made, which for the twelve is while
+  the page is built.
 - A foot is found to be missing its footing just when it has nothing under it, and all else about
   being home holds. The caption's words for that are only tested.
 - **The search behind the hints never gives a false answer.** A route that it gives leads home, and
@@ -155,14 +161,29 @@ that it doesn't panic. Every proof stops at the rules' answer, and none says wha
   and one that's home reads back as a fresh one. Whatever text it came from, each step of an attempt
   is a position that the rules reach from the gully's start, in the wriggles that it counts, without
   getting home on the way. When the page saves that text, and which it reads, are only tested.
-- Keeping an attempt writes only that gully's own key, and bringing one back writes nothing. The
-  page records an arrival only in the code that handles a press of a wriggle.
-- Recording a score never loses a best one, makes it worse, or changes another gully's.
+- Keeping or removing an attempt writes only that gully's own key, and bringing one back writes
+  nothing. The page records an arrival only in the code that handles a press of a wriggle.
+- Recording a score never loses a best one, makes it worse, or changes another gully's. Forgetting
+  one changes no other.
+- **A made gully has a solution that gets home by the rules, and no shorter one than its par,**
+  whether it came from the maker, a link or a save. It starts with the ground and the animal that
+  its layout is read as, level and inside the map. Each boulder is held up, and the ferns are on an
+  empty square over rock. If the check says "No way home", there is none.
+- **Each par that's found for a square of the ferns is the fewest wriggles,** and unless the limit
+  cut the search short, no square with a way home is missed. Leaving out the squares that don't suit
+  ferns, and drawing the marks, are only tested.
+- **A link's text reads back as exactly the layout and the name that it was made from.** Putting it
+  in an address, and refusing one that's cut short, are only tested.
+- Two made gullies with different layouts never have the same key for their best and attempt. That
+  none has the key of one of the twelve, and that the page uses the right key, are only tested.
 
 ## What's checked at run time
 
 A pose's stages have to be in range, and a map has to be a rectangle. A gully that breaks either
 rule, or has no solution that replays, fails the build.
+
+A link, a save or a draft is read only if it has a size that the maker offers, at most six boulders,
+and a resting pose. An attempt is saved only under a gully that has its start and its ferns.
 
 ## What's only tested
 
@@ -172,8 +193,8 @@ rule, or has no solution that replays, fails the build.
 - Whether there's room for a roll, how high it rides and how far it slides, and the height of the
   center of weight, by which a roll has to go downhill. In generated gullies too, a roll doesn't
   hop, all its squares end just where it lands, and no boulder is left in the air.
-- That par is the fewest wriggles possible, by a search of each gully. The search is also compared
-  with a plain chart of the twelve gullies, from every position that can be reached.
+- That the twelve's pars are the fewest wriggles possible, by a search of each. The search is also
+  compared with a plain chart of the twelve gullies, from every position that can be reached.
 - That each gully's opening advice is true of its solution.
 - The animation as a whole. A test films every wriggle from every position that can be reached, and
   looks every 7 ms. No two of the animal's squares may overlap, and none may be in rock or a boulder
@@ -187,6 +208,11 @@ rule, or has no solution that replays, fails the build.
   eight sizes of window, each kind of caption has to stay off the picture. No test hears the sound.
 - That attempts are kept across reloads, gullies and tabs. Two tabs play at random, and are compared
   with a plain account of what each should show. Others try spoiled text and full storage.
+- Which fault a draft is given, and when it's too big. The proofs would still pass if more drafts
+  were refused, so generated ones are compared with a plain version, and then played and filmed.
+- That the order of drawing makes no difference to a layout.
+- The maker, the list and the zoom, by mouse, finger and keys. Page tests cover keeping, deleting
+  and links, with several tabs, spoiled saves, forged links and full storage.
 - Other keyboards. test/keyboards.py plays every key in Chromium, in several layouts.
 
 ## The code
@@ -198,9 +224,13 @@ rule, or has no solution that replays, fails the build.
 | gullies.stet | The maps and their solutions |
 | drawing/ | Turns the rules' scenes into shapes and timed frames |
 | game, projector, scout | The state: play, animation and hints |
-| attempts, records, settings | What the browser keeps |
+| maker, inspector | The draft, and its verdict. Their rules are layout, faults, check and survey |
+| visits | Going to a gully, from the list, a link or a reload |
+| attempts, records, settings, shelf | What the browser keeps |
 | views/ | The markup, each file with its own styles |
 
-It uses Stet's look, icons, dialog and shortcuts. It leaves out toasts, since a message here belongs
-to a position and has to stay for as long as that does, and tooltips, since pointing at a control
-already shows its effect in the picture. It leaves out undo, whose steps can't be read out to save.
+It uses Stet's look, icons, dialog, shortcuts and zoomable, with undo for the draft, and toasts for
+news of links and saves. A message about a position or a draft isn't a toast, since it has to stay
+for as long as that does. An attempt doesn't use undo, whose steps can't be read out to save. It
+leaves out tooltips, since pointing at a control already shows its effect in the picture, and
+list_keys, since the maker's cursor moves in a grid and not a list.

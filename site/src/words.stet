@@ -110,7 +110,8 @@ pub table describe_sites(has_any: Bool, coverage: Coverage) -> Str {
 }
 
 pub fn cant_save(name: Str) -> Text {
-  "This browser can't save “{name}”, so it lasts until the page is closed or reloaded. Copy its link to keep it."
+  "This browser can't save “{name}”, so it lasts until the page is closed or reloaded. "
+    + "Copy its link to keep it."
 }
 
 pub const cant_save_attempt = "This browser can't save your attempt, but you can play on."

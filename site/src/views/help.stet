@@ -85,8 +85,8 @@ view Making() {
     "Each square that would give one is marked with its par."
   </Rule>
   <Rule title="Name a draft that has a par, and keep it.">
-    "It's listed under Your gullies, where you can copy a link for a friend, or delete it. The link "
-    "holds the whole gully, and none of your scores."
+    "It's listed under Your gullies, where you can copy a link for a friend, or delete it. "
+    "The link holds the whole gully, and none of your scores."
   </Rule>
 }
 
