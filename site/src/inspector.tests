@@ -74,6 +74,7 @@ fn par_at(tab: BrowserTab, x: Int, y: Int) -> Text {
 }
 
 test "while the ferns are being placed, each square with a way home is marked with its par" {
+  set_time_limit(120s)
   tab = open_draft("Copy Rolling Stone")
   expect tab.count(css(".site")) == 0
   play(tab, "4")

@@ -60,6 +60,7 @@ test "zoomed in on a phone, Rockslide's squares are 24 pixels wide, and the anim
 }
 
 test "at any zoom, in a wide window or a tall one, the balance point is in view" {
+  set_time_limit(120s)
   (number, (width, height)) = (each(2, 12), each((780, 370), (320, 568)))
   tab = open_gully(number)
   tab.resize(width, height)

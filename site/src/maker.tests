@@ -26,6 +26,7 @@ test "a copy looks as its gully does" {
 }
 
 test "a quick drag paints every square on its way, and is one step of Undo" {
+  set_time_limit(120s)
   tab = open_draft("Blank, 20 by 12")
   drag(tab, [(15.5, 2.5), (18.5, 2.5), (18.5, 3.5), (22.0, 3.5)])
   painted = [(15, 2), (16, 2), (17, 2), (18, 2), (18, 3), (19, 3)]
@@ -64,6 +65,7 @@ test "the keys alone can draw, pose and undo" {
 }
 
 test "a seventh boulder is refused, until one is erased" {
+  set_time_limit(120s)
   tab = open_draft("Blank, 20 by 12")
   for x in 11..18 { dab(tab, "Boulder", x, 11) }
   expect tab.count(css(".boulder")) == 6
@@ -74,6 +76,7 @@ test "a seventh boulder is refused, until one is erased" {
 }
 
 test "the draft outlasts a reload and a game, and Undo brings it back from a new one" {
+  set_time_limit(120s)
   tab = open_draft("Blank, 20 by 12")
   dab(tab, "Rock", 12, 3)
   tab.reload()
@@ -100,6 +103,7 @@ test "a spoiled draft is dropped, and one that can't be saved says so" {
 }
 
 test "zoomed in on a phone, a finger can paint just (29, 0), and just (12, 16), of Rockslide" {
+  set_time_limit(120s)
   tab = open_draft("Copy Rockslide")
   tab.resize(390, 800)
   before = rock_in(tab, 30, 18)

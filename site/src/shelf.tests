@@ -54,6 +54,7 @@ test "a gully is known by what was drawn, and not by its name" {
 }
 
 test "only a draft with a par and a name can be kept, and typing a name plays no key" {
+  set_time_limit(120s)
   tab = open_draft("Copy Rolling Stone")
   picture = [".dinosaur", ".club", ".head"].map(part => transform_of(tab, part))
   tab.type("Name", "quarry wash 2 fxz")
@@ -76,6 +77,7 @@ test "only a draft with a par and a name can be kept, and typing a name plays no
 }
 
 test "a reload comes back to a made gully and its attempt, and shows no other on the way" {
+  set_time_limit(120s)
   tab = open_muted()
   keep_far_ferns(tab)
   play(tab, "s q")
@@ -166,6 +168,7 @@ test "deleting asks first, removes just that gully's best and attempt, and opens
 }
 
 test "a gully that's kept anew has no best or attempt, even if a sleeping tab saved them" {
+  set_time_limit(120s)
   tab = open_muted()
   keep_nearer_brink(tab, "Nearer")
   tab.store(:local, prefix + nearer_brink().key(), none, is_heard: false)

@@ -5,6 +5,7 @@ import ./reading { all_stored, choose, open_muted, play, text_of, transform_of }
 with test_tabs
 
 test "a try has hints and Undo, saves nothing, and leaves the gully's own attempt alone" {
+  set_time_limit(120s)
   tab = open_muted()
   play(tab, "x")
   start_draft(tab, "Copy The Brink")

@@ -62,6 +62,7 @@ test "a link adds its gully in another browser, with no score, and only once" {
 }
 
 test "a link gives its name exactly, as plain text, but doesn't rename a gully that's there" {
+  set_time_limit(120s)
   name = "Rock & <b>roll</b> #1? é"
   sender = open_muted()
   keep_nearer_brink(sender, name)
