@@ -27,13 +27,6 @@ been tried in Chromium. It needs Node 22.15 or later to build.
     stet prove --thorough && stet test --thorough --scripts
     stet release        # writes the site to site/dist
 
-## Open questions
-
-1. **Is a square that the animal starts on "empty"?** It's taken not to be, so the ferns can't go
-   there, and it's never marked for them.
-2. **What's a character, in a name of 1 to 30?** Code points are counted, so an emoji that's built
-   from several counts as several. A name that's all spaces is refused.
-
 ## The rules
 
 - The animal is 19 squares. The club weighs 9, the head 2 and each of the others 1. Its body means
@@ -93,11 +86,15 @@ been tried in Chromium. It needs Node 22.15 or later to build.
   3. The animal would fall, and is marked, or is overbalanced, and what's past the edge is marked.
   4. The ferns aren't on an empty square with rock under it, and are marked. The floor is rock.
   5. Its par, or "No way home", or that it's too big, if 10,000 positions don't settle that.
+- A square that the animal starts on isn't empty, so the ferns can't go there, and it's never marked
+  for them.
 - While the ferns are being placed, each square that would give a way home is marked with its par.
   If 10,000 positions aren't all that there are, it says that there may be more.
 - A draft that's past 1 to 4 can be tried. A try saves no score or attempt.
 - Only a draft with a par can be kept, which opens it. It's listed by name under "Your gullies", and
   plays like the twelve, but doesn't count toward the 36 fronds.
+- A name has 1 to 30 characters, and can't be all spaces. Its characters are code points, so an
+  emoji that's built from several counts as several.
 - Two made gullies are the same when their size, rock, boulders, ferns and starting animal are.
   Keeping the same one again only renames it. Any other starts with no best or attempt.
 - Deleting one asks first, and removes its best and attempt. Any tab that's playing it opens The
@@ -108,6 +105,11 @@ been tried in Chromium. It needs Node 22.15 or later to build.
 - A link holds a gully and its name after the #, and no score. Opening it adds the gully and plays
   it. One that's already there keeps its name, best and attempt. If the link is cut short, or holds
   what the maker wouldn't keep, the page says so, saves nothing, and opens the usual gully.
+- After the #, a link has at most 160 characters for a copy of one of the twelve under its own name,
+  and at most 300 for any other gully. They're all A to Z in either case, digits, "-", "_" or "=".
+  The same gully with the same name always gives the same link.
+- The long links that the page used to give still open. It now gives a short one for that gully too.
+- "Copy link" scrolls the list to show the link, and "Copied." or "Copy it from here:".
 - No save or link holds a par or a solution. Each page searches for them again, before it plays the
   gully or lists its par. On a desktop that takes under a second for a gully like the twelve, and
   about eight for 10,000 positions. The page stays responsive meanwhile.
@@ -117,6 +119,8 @@ These must always hold:
 - Every gully that can be kept, or opened from a link or a save, has a solution replayed under the
   same rules, and no shorter one than its par.
 - A link opens exactly the gully that it was made from.
+- No link that the page gives has more than 300 characters after the #.
+- Copying a link changes nothing that's saved.
 - A best or an attempt belongs to one gully, and never shows on, or changes, another.
 
 ## What's proved
