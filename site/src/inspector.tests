@@ -36,6 +36,13 @@ test "each change to The Brink gives its verdict, and marks its squares" {
   expect verdict_in(tab) == "No way home" and tab.count(css(".at-fault")) == 0
 }
 
+test "the ferns can't go where the animal lies, though there's rock under it" {
+  tab = open_draft("Copy The Brink")
+  dab(tab, "Ferns", 6, 4)
+  expect verdict_in(tab) == "The ferns aren't on an empty square with rock under it."
+  expect blames(tab, 6, 4) and tab.is_disabled("Keep")
+}
+
 test "Rolling Stone's far ferns need its boulder, and the draft comes back after a reload" {
   tab = open_draft("Copy Rolling Stone")
   expect verdict_in(tab) == "Par 4"

@@ -3,7 +3,7 @@ import json
 import test_tabs { BrowserTab, css, open_blank_tab, wait }
 import ./making { delete_yours, keep_far_ferns, keep_nearer_brink, open_draft, yours }
 import ./reading { all_stored, choose, open_muted, play, text_of }
-import ./rules/drafting { far_ferns, nearer_brink, painted }
+import ./rules/drafting { far_ferns, long_link, nearer_brink, painted }
 
 with test_tabs
 
@@ -74,6 +74,13 @@ test "a link gives its name exactly, as plain text, but doesn't rename a gully t
   // The sender's list is still open.
   follow(sender, "/#" + Design { name: "Another", layout: nearer_brink() }.to_link())
   expect text_of(sender, "h2") == name and text_of(sender, ".score dd") == "0|2|2"
+}
+
+test "a long link, as the page used to give, still opens its gully" {
+  tab = friends_tab()
+  follow(tab, "/#" + long_link)
+  expect text_of(tab, "h2") == "Far Ferns" and text_of(tab, ".score dd") == "0|10|–"
+  expect copied_link(tab, "Far Ferns") == "/#" + far.to_link()
 }
 
 test "a link that's cut short, or that the maker wouldn't keep, is refused and saves nothing" {
