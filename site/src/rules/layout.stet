@@ -45,6 +45,15 @@ fn is_on(rows: [Text], cell: Cell) -> Bool {
   0 <= cell.y < rows.size and 0 <= cell.x < rows[cell.y].size
 }
 
+// It's none if the maker couldn't have drawn that.
+pub fn Layout.checked(rows: [Text], ferns: Cell, middle: Cell, facing: Side, pose: Pose) -> Layout? {
+  if not (is_a_map(rows) and is_on(rows, ferns) and is_on(rows, middle) and pose.is_resting()) {
+    return none
+  }
+
+  Layout { rows, ferns, middle, facing, pose }
+}
+
 // There's no rock, and the animal and the ferns are on the floor.
 pub fn Layout.blank(width: Int, height: Int) -> Layout {
   Layout {

@@ -33,6 +33,12 @@ pub data Pose { tail: Int = 4, neck: Int = 2, hind_leg: Int = 2, front_leg: Int 
 
 pub Pose is Json
 
+// It's none if a part has no such stage.
+pub fn Pose.checked(tail: u8, neck: u8, hind_leg: u8, front_leg: u8) -> Pose? {
+  if tail > 8 or neck > 4 or hind_leg > 2 or front_leg > 2 { return none }
+  Pose { tail, neck, hind_leg, front_leg }
+}
+
 pub fn Pose.stage(self, part: Part) -> Int {
   match part {
     :tail => @tail
