@@ -87,7 +87,10 @@ test "a link that's cut short, or that the maker wouldn't keep, is refused and s
   whole = "/#" + far.to_link()
   link = each(
     whole[..whole.size - 1],
-    whole[..200],
+    whole[..50],
+    "/#" + long_link[..198],
+    "/#g=",
+    "/#g=%E0%A4%A",
     "/#gully=",
     "/#gully=%E0%A4%A",
     "/#" + Design { ..far, layout: painted(far.layout, 8, 9, :air) }.to_link(),
