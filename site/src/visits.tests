@@ -1,9 +1,12 @@
 import codec
 import json
-import test_tabs { BrowserTab, css, open_blank_tab, wait }
-import ./making { delete_yours, keep_far_ferns, keep_nearer_brink, open_draft, yours }
+import test_tabs { BrowserTab, becomes_true, css, open_blank_tab, wait }
+import ./making {
+  delete_yours, keep_as, keep_far_ferns, keep_nearer_brink, open_draft, start_draft, verdict_in,
+  yours,
+}
 import ./reading { all_stored, choose, open_muted, play, text_of }
-import ./rules/drafting { far_ferns, long_link, nearer_brink, painted }
+import ./rules/drafting { far_ferns, is_short, long_link, nearer_brink, painted, roomy_brink }
 
 with test_tabs
 
@@ -74,6 +77,71 @@ test "a link gives its name exactly, as plain text, but doesn't rename a gully t
   // The sender's list is still open.
   follow(sender, "/#" + Design { name: "Another", layout: nearer_brink() }.to_link())
   expect text_of(sender, "h2") == name and text_of(sender, ".score dd") == "0|2|2"
+}
+
+// Copies one of the twelve, keeps it under its own name, and gives its link.
+fn link_to_copy_of(name: Str) -> Text {
+  sender = open_draft("Copy {name}")
+  expect becomes_true(10s, () => verdict_in(sender).starts_with("Par"))
+  keep_as(sender, name)
+  copied_link(sender, name)
+}
+
+test "a copy of each of the twelve has a short link, which opens with its name and par" {
+  set_time_limit(300s)
+  index = each(0..12)
+  (name, par) = (gullies.all[index].name, [3, 4, 4, 5, 6, 6, 8, 9, 9, 10, 12, 15][index])
+  link = link_to_copy_of(name)
+  expect is_short(link[2..], 160)
+  tab = friends_tab()
+  follow(tab, link)
+  expect text_of(tab, "h2") == name and text_of(tab, ".score dd") == "0|{par}|–"
+}
+
+test "a friend can solve a copy of Rockslide, which doesn't count toward the 36 fronds" {
+  set_time_limit(120s)
+  tab = friends_tab()
+  tab.set_frame_rate(10)
+  follow(tab, link_to_copy_of("Rockslide"))
+  play(tab, "q s x s q q a x q w z x q w z")
+  expect text_of(tab, ".score dd") == "15|15|15" and tab.count(css(".earned")) == 3
+  tab.click("Gullies")
+  expect text_of(tab, "#total") == "0 of 36 fronds"
+}
+
+test "a link is the same after play and in another browser, and changes with the name" {
+  set_time_limit(120s)
+  sender = open_muted()
+  sender.set_frame_rate(10)
+  keep_far_ferns(sender)
+  link = copied_link(sender, "Far Ferns")
+  sender.click("Close")
+  play(sender, "s q q q q w w w x s")
+  expect text_of(sender, ".score dd") == "10|10|10" and copied_link(sender, "Far Ferns") == link
+  tab = friends_tab()
+  follow(tab, link)
+  expect text_of(tab, ".score dd") == "0|10|–" and copied_link(tab, "Far Ferns") == link
+
+  sender.click("Close")
+  start_draft(sender, "Copy your “Far Ferns”")
+  keep_as(sender, "Further Ferns")
+  renamed = copied_link(sender, "Further Ferns")
+  fresh = open_blank_tab(browser: "stranger")
+  follow(fresh, renamed)
+  expect renamed != link
+  expect text_of(fresh, "h2") == "Further Ferns" and text_of(fresh, ".score dd") == "0|10|–"
+}
+
+test "the longest link is copied and opened, with its name exactly" {
+  set_time_limit(120s)
+  longest = Design { name: "🦕".repeat(30), layout: roomy_brink() }
+  sender = open_muted()
+  follow(sender, "/#gully=" + codec.base64_url(json.encode(longest)))
+  link = copied_link(sender, longest.name)
+  expect is_short(link[2..], 300)
+  tab = friends_tab()
+  follow(tab, link)
+  expect text_of(tab, "h2") == longest.name and text_of(tab, ".score dd") == "0|3|–"
 }
 
 test "a long link, as the page used to give, still opens its gully" {

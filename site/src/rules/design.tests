@@ -1,5 +1,7 @@
 import ../gullies
-import ./drafting { copy_of, far_ferns, labyrinth, long_link, nearer_brink, painted, verdict_on }
+import ./drafting {
+  copy_of, far_ferns, is_short, labyrinth, long_link, nearer_brink, painted, verdict_on,
+}
 import ./grid { Cell }
 import ./gully { Gully }
 import ./layout { Terrain, blank_sizes }
@@ -36,11 +38,6 @@ test "a link reads back, and is refused if it's cut off anywhere" {
   link = design.to_link()
   expect read_link(link) == design
   for size in 0..link.size { expect read_link(link[..size]) is none }
-}
-
-fn is_short(link: Str, limit: Int) -> Bool {
-  link.size <= limit
-    and link.bytes.all(c => c is 'A'..='Z' | 'a'..='z' | '0'..='9' | '-' | '_' | '=')
 }
 
 test "a copy of any of the twelve, under its own name, has a link of at most 160 characters" {

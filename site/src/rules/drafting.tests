@@ -25,6 +25,21 @@ pub const long_link = "gully=eyJuYW1lIjoiRmFyIEZlcm5zIiwibGF5b3V0Ijp7InJvd3MiOls
   + "giOjE1LCJ5Ijo5fSwibWlkZGxlIjp7IngiOjMsInkiOjR9LCJmYWNpbmciOiJyaWdodCIsInBvc2UiOnsidGFpbC"
   + "I6OCwibmVjayI6MCwiaGluZF9sZWciOjIsImZyb250X2xlZyI6MH19fQ"
 
+// It's within the limit, and has only what a chat app takes as part of a link.
+pub fn is_short(link: Str, limit: Int) -> Bool {
+  link.size <= limit
+    and link.bytes.all(c => c is 'A'..='Z' | 'a'..='z' | '0'..='9' | '-' | '_' | '=')
+}
+
+// The Brink, in a corner of the largest map, with six boulders that are walled off from it.
+pub fn roomy_brink() -> Layout {
+  brink = copy_of(1)
+  rows = brink.rows.map(row => row + "#".repeat(13)) + List.filled(6, "#".repeat(32))
+  var layout = Layout { ..brink, rows }
+  for x in 26..32 { layout = painted(layout, x, 17, :boulder) }
+  layout
+}
+
 // It has 13,867 positions, and none is home.
 pub fn labyrinth() -> Layout {
   map = """
