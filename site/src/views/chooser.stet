@@ -59,8 +59,8 @@ view YourGullies(on.close) {
       <p class="muted">"None yet. Make one, or open a friend's link."</p>
     }
     <Cards>
-      for design in shelf.designs key design.layout.key() {
-        <MadeGully design={design} on.close={on.close()}/>
+      for index, design in shelf.designs key design.layout.key() {
+        <MadeGully index={index} design={design} on.close={on.close()}/>
       }
     </Cards>
   </section>
@@ -68,7 +68,7 @@ view YourGullies(on.close) {
 
 data Sharing { name: Text, link: Text, is_copied: Bool }
 
-view MadeGully(design: Design, on.close) {
+view MadeGully(index: Int, design: Design, on.close) {
   live gully = shelf.gully_of(design)
   live is_current = design.layout == game.gully.layout
 
@@ -80,6 +80,8 @@ view MadeGully(design: Design, on.close) {
 
     link = visits.link_to(design)
     @sharing = Sharing { name: design.name, link, is_copied: await Clipboard.write(link) }
+    await next_draw()
+    Window.scroll_into_view("chores-{index}")
   }
 
   <li class="made">
@@ -95,7 +97,7 @@ view MadeGully(design: Design, on.close) {
       <strong>{design.name}</strong>
       if @gully is some(found) { <Standing gully={found}/> } else { <small>"Checking…"</small> }
     </Card>
-    <div class="chores">
+    <div id="chores-{index}" class="chores">
       <button
         class="ghost small"
         aria-label="Copy the link to {design.name}"
