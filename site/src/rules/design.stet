@@ -25,11 +25,21 @@ const check_size = 9
 // What follows the # in its link. It ends with a checksum, since a packed layout with one letter
 // changed would often be another gully.
 pub fn Design.to_link(self) -> Text {
+  // A chat app takes it whole, and every gully that can be kept has one.
+  claim result.size <= 300
+  claim codec.is_alphanumeric_or(result, "-_=")
+  claim never panics
+
   bytes = @to_bytes()
   link_prefix + codec.base64_with(bytes, codec.base64_url_safe) + check_of(bytes)
 }
 
-fn Design.to_bytes(self) -> List<u8> { concat([[u8(@name.size)], @name, pack(@layout)]) }
+fn Design.to_bytes(self) -> List<u8> {
+  claim result.size <= 216
+  claim from_bytes(result) == self
+
+  concat([[u8(@name.size)], @name, pack(@layout)])
+}
 
 fn check_of(bytes: [u8]) -> Text { "=" + crc.crc32(0, bytes).hex(8) }
 

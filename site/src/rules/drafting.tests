@@ -17,13 +17,14 @@ pub fn far_ferns() -> Layout { Layout { ..copy_of(3), ferns: Cell(15, 9) } }
 pub fn nearer_brink() -> Layout { Layout { ..copy_of(1), pose: Pose { tail: 6 } } }
 
 // The link that the page gave for Far Ferns, before links were short.
-pub const long_link = "gully=eyJuYW1lIjoiRmFyIEZlcm5zIiwibGF5b3V0Ijp7InJvd3MiOlsiLi4uLi4uLi4uLi4uLi4uLi4uLi4iLC"
-  + "IuLi4uLi4uLi4uLi4uLi4uLi4uLiIsIi4uLi4uLi4uLi4uLi4uLi4uLi4uIiwiLi4uLi4uLi4uLi4uLi4uLi4uLi"
-  + "4iLCIuLi4uLi4uLi4uLi4uLi4uLi4uLiIsIi4uLi4uLi4uLi4uLi4uLi4uLi4jIiwiLi4uIyMuLi4uLi4uLi4uLi"
-  + "4uLiMiLCIuLi4jIy4uLi4uLi4uLi4uLi4jIyIsIi4uIyMjLi4uLi4uLi4uLi4uLiMjIiwiLiMjIyMjIy5vLi4uLi"
-  + "4uLi4jIyMiLCIjIyMjIyMjIyMjLi4uIyMjIyMjIyIsIiMjIyMjIyMjIyMjIyMjIyMjIyMjIl0sImZlcm5zIjp7In"
-  + "giOjE1LCJ5Ijo5fSwibWlkZGxlIjp7IngiOjMsInkiOjR9LCJmYWNpbmciOiJyaWdodCIsInBvc2UiOnsidGFpbC"
-  + "I6OCwibmVjayI6MCwiaGluZF9sZWciOjIsImZyb250X2xlZyI6MH19fQ"
+pub const long_link =
+  "gully=eyJuYW1lIjoiRmFyIEZlcm5zIiwibGF5b3V0Ijp7InJvd3MiOlsiLi4uLi4uLi4uLi4uLi4uLi4uLi4iLC"
+    + "IuLi4uLi4uLi4uLi4uLi4uLi4uLiIsIi4uLi4uLi4uLi4uLi4uLi4uLi4uIiwiLi4uLi4uLi4uLi4uLi4uLi4uLi"
+    + "4iLCIuLi4uLi4uLi4uLi4uLi4uLi4uLiIsIi4uLi4uLi4uLi4uLi4uLi4uLi4jIiwiLi4uIyMuLi4uLi4uLi4uLi"
+    + "4uLiMiLCIuLi4jIy4uLi4uLi4uLi4uLi4jIyIsIi4uIyMjLi4uLi4uLi4uLi4uLiMjIiwiLiMjIyMjIy5vLi4uLi"
+    + "4uLi4jIyMiLCIjIyMjIyMjIyMjLi4uIyMjIyMjIyIsIiMjIyMjIyMjIyMjIyMjIyMjIyMjIl0sImZlcm5zIjp7In"
+    + "giOjE1LCJ5Ijo5fSwibWlkZGxlIjp7IngiOjMsInkiOjR9LCJmYWNpbmciOiJyaWdodCIsInBvc2UiOnsidGFpbC"
+    + "I6OCwibmVjayI6MCwiaGluZF9sZWciOjIsImZyb250X2xlZyI6MH19fQ"
 
 // It's within the limit, and has only what a chat app takes as part of a link.
 pub fn is_short(link: Str, limit: Int) -> Bool {

@@ -46,7 +46,13 @@ fn is_on(rows: [Text], cell: Cell) -> Bool {
 }
 
 // It's none if the maker couldn't have drawn that.
-pub fn Layout.checked(rows: [Text], ferns: Cell, middle: Cell, facing: Side, pose: Pose) -> Layout? {
+pub fn Layout.checked(
+  rows: [Text],
+  ferns: Cell,
+  middle: Cell,
+  facing: Side,
+  pose: Pose,
+) -> Layout? {
   if not (is_a_map(rows) and is_on(rows, ferns) and is_on(rows, middle) and pose.is_resting()) {
     return none
   }

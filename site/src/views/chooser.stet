@@ -78,6 +78,8 @@ view MadeGully(index: Int, design: Design, on.close) {
   action copy_link() {
     skip if running
 
+    claim never uses Storage
+
     link = visits.link_to(design)
     @sharing = Sharing { name: design.name, link, is_copied: await Clipboard.write(link) }
     await next_draw()
