@@ -67,8 +67,4 @@ fn read_long_link(body: Str) -> Design? {
 }
 
 // A link holds exactly the gully and the name that it was made from.
-pub proof fn link_reads_back(design: Design) {
-  claim read_link(design.to_link()) == design
-
-  proof codec.base64_round_trip(design.to_bytes(), codec.base64_url_safe)
-}
+pub proof fn link_reads_back(design: Design) { claim read_link(design.to_link()) == design }

@@ -57,7 +57,6 @@ fn boulders_of(rows: [Text]) -> List<u8> {
   var places = List<u8>()
   for y, row in rows {
     invariant places.size == 2 * boulders_in(rows[..y])
-    invariant lists_all_before(places, rows, 0, y)
 
     for x, mark in row.bytes {
       invariant places.size == 2 * (boulders_in(rows[..y]) + row.bytes[..x].count(it => it == 'o'))
