@@ -103,12 +103,14 @@ been tried in Chromium. It needs Node 22.15 or later to build.
   the browser can't save one, its attempt or the draft, the page says so, and that lasts until the
   page is closed or reloaded.
 - A link holds a gully and its name after the #, and no score. Opening it adds the gully and plays
-  it. One that's already there keeps its name, best and attempt. If the link is cut short, or holds
-  what the maker wouldn't keep, the page says so, saves nothing, and opens the usual gully.
+  it. One that's already there keeps its name, best and attempt. If the link is cut short, fails its
+  checksum, or holds what the maker wouldn't keep, the page says so, saves nothing, and opens the
+  usual gully.
 - After the #, a link has at most 160 characters for a copy of one of the twelve under its own name,
   and at most 300 for any other gully. They're all A to Z in either case, digits, "-", "_" or "=".
   The same gully with the same name always gives the same link.
-- The long links that the page used to give still open. It now gives a short one for that gully too.
+- The long links that the page used to give still open, though they have no checksum. Copying that
+  gully's link gives a short one.
 - "Copy link" scrolls the list to show the link, and "Copied." or "Copy it from here:".
 - No save or link holds a par or a solution. Each page searches for them again, before it plays the
   gully or lists its par. On a desktop that takes under a second for a gully like the twelve, and
@@ -176,8 +178,11 @@ that it doesn't panic. Every proof stops at the rules' answer, and none says wha
 - **Each par that's found for a square of the ferns is the fewest wriggles,** and unless the limit
   cut the search short, no square with a way home is missed. Leaving out the squares that don't suit
   ferns, and drawing the marks, are only tested.
-- **A link's text reads back as exactly the layout and the name that it was made from.** Putting it
-  in an address, and refusing one that's cut short, are only tested.
+- **A link's text reads back as exactly the layout and the name that it was made from.** For any
+  layout and name, it has **at most 300 characters,** and only the allowed ones. Putting it in an
+  address, the 160 for the twelve, refusing one that's cut short or mistyped, and reading a long one
+  are only tested.
+- **The code that copies a link never uses the browser's storage.** The compiler checks that.
 - Two made gullies with different layouts never have the same key for their best and attempt. That
   none has the key of one of the twelve, and that the page uses the right key, are only tested.
 
@@ -187,7 +192,8 @@ A pose's stages have to be in range, and a map has to be a rectangle. A gully th
 rule, or has no solution that replays, fails the build.
 
 A link, a save or a draft is read only if it has a size that the maker offers, at most six boulders,
-and a resting pose. An attempt is saved only under a gully that has its start and its ferns.
+and a resting pose. A short link also has to be the very text that the page gives for what it holds.
+An attempt is saved only under a gully that has its start and its ferns.
 
 ## What's only tested
 
@@ -217,6 +223,8 @@ and a resting pose. An attempt is saved only under a gully that has its start an
 - That the order of drawing makes no difference to a layout.
 - The maker, the list and the zoom, by mouse, finger and keys. Page tests cover keeping, deleting
   and links, with several tabs, spoiled saves, forged links and full storage.
+- That a copied link comes into view. test/links.py tries that in a Chromium that refuses to copy,
+  and sends odd names.
 - Other keyboards. test/keyboards.py plays every key in Chromium, in several layouts.
 
 ## The code
@@ -229,7 +237,7 @@ and a resting pose. An attempt is saved only under a gully that has its start an
 | drawing/ | Turns the rules' scenes into shapes and timed frames |
 | game, projector, scout | The state: play, animation and hints |
 | maker, inspector | The draft, and its verdict. Their rules are layout, faults, check and survey |
-| visits | Going to a gully, from the list, a link or a reload |
+| visits | Going to a gully, from the list, a link or a reload. A link's rules are design and packing |
 | attempts, records, settings, shelf | What the browser keeps |
 | views/ | The markup, each file with its own styles |
 
