@@ -127,64 +127,72 @@ These must always hold:
 
 ## What's proved
 
-These hold in any gully, for calls that return. Nothing proves that a wriggle or a search ends, or
-that it doesn't panic. Every proof stops at the rules' answer, and none says what the page draws.
+These hold in any gully, with four gaps that they all share:
+
+- Nothing proves that a wriggle or a search ends, or that it doesn't panic.
+- They're about the rules' answers. What the page draws, and what it saves and when, are only
+  tested, except where a line below says otherwise.
+- When the animal is tilted, "overlaps" means by the rules' own test, the separating-axis test. That
+  the test is right, and where a tilt puts each square, are only tested.
+- A roll is judged at its frames, and a knocked boulder counts as already being where it will stop.
+
+Play:
 
 - **It tips only when its center of weight lies beyond its outermost support,** toward that side,
-  and about that support's top outer corner. That's measured by the exact weighted mean of its
-  squares, with the weights above. If a swing leaves it held up and balanced, the wriggle ends
-  there. One that's at rest is held up, and is counted as leaning or wedged exactly when it's
-  overbalanced. The gauge's margin is negative in exactly those cases too, and names that side.
-- **Its squares never overlap each other, rock or a boulder:** at rest, at both stages of a swing,
-  and at each square of a fall. No two of them change sides between stages, so no part has to pass
-  through another. The rules' frames for a roll or a lean are at most 3° apart, and in each, every
-  tilted square passes a separating-axis test against the rock and all of the gully's boulders. So
-  does each tilt that the animation puts between those frames. Where a tilt puts each square, and
-  that this test means "shares no point", are only tested.
+  and about that support's top outer corner. The center is the exact weighted mean of its squares.
+  If a swing leaves it held up and balanced, the wriggle ends there.
+- At rest, something holds it up. It's leaning or wedged exactly when it's overbalanced. The gauge's
+  figure is past the edge in just those cases, and names that side.
+- **Its squares never overlap each other, rock or a boulder that's lying still:** at rest, at both
+  stages of a swing, at each square of a fall, and in each frame of a roll or a lean. Those frames
+  are at most 3° apart, and the tilts that the animation adds between them are clear too. No part
+  passes through another. Keeping clear of a boulder that's still rolling isn't proved, and in some
+  made gullies the two are drawn overlapping for a moment (see REVIEWS.md).
 - **A wriggle is one swing, and then only falls and rolls, each starting where the last ended.** The
-  swing changes the pose of just one part, by one step, and moves the body only if the part has no
-  room. It falls only when nothing holds it up, and straight down. A roll is a whole quarter turn,
-  and puts the animal's origin where its last frame has it. It tries a clean roll, a skid forward
-  and a skid back, in that order, and only then leans, until it's caught or reaches 89°. The rock
-  never changes.
+  swing moves just one part, to its next pose, and moves the body only if the part has no room. It
+  falls only when nothing holds it up, and straight down. A roll is a whole quarter turn, and lands
+  where its last frame has it. It tries a clean roll, a skid forward and a skid back, in that order,
+  and only then leans, until it's caught or reaches 89°. The rock never changes.
 - **A wriggle keeps every boulder, and moves only those that a roll strikes.** A knocked one goes a
-  square at a time, down or onward, from where it lay to where it ends up, and never through rock or
-  another boulder. "Strikes" means that the roll's next frame would overlap it, if the animal didn't
-  ride up. So it isn't proved that the two touch. Finding which ones are struck is only tested.
-- **What's marked is just the rock and the boulders that one more degree of tip would overlap,** by
-  the same separating-axis test. Nothing is marked while it's balanced, and something is for any
-  lean short of 89°. That this is one degree on from the tilt that's drawn is only tested.
-- **No gully can be made unless its solution gets the animal home on its last move, and no sooner,**
-  as the rules above define that, with no move refused, by the same `wriggle` that the page calls.
-  The replay itself is a check that runs each time a gully is made, which for the twelve is while
-  the page is built.
+  square at a time, down or onward, and never through rock or another boulder. "Strikes" means that
+  the roll's next frame would overlap it, if the animal didn't ride up, so the two needn't touch.
+  That every loose one that's struck does move is only tested.
+- **The crossed boxes are just the rock and the boulders that one more degree of tip would
+  overlap.** There are none while it's balanced, and at least one for any lean short of 89°.
 - A foot is found to be missing its footing just when it has nothing under it, and all else about
-  being home holds. The caption's words for that are only tested.
+  being home holds.
+
+Solutions and hints:
+
+- **Every gully's solution gets the animal home on its last move, and no sooner,** by the rules that
+  the page plays by, with no move refused. That's checked by a replay each time a gully is made,
+  which for the twelve is while the page is built.
 - **The search behind the hints never gives a false answer.** A route that it gives leads home, and
   no shorter one does. If it reports a dead end, no series of wriggles leads home, however long.
-  That the page shows the answer for the position that's on the screen is only tested.
+- **A made gully has no shorter solution than its par,** whether it came from the maker, a link or a
+  save. If the check says "No way home", there is none.
+- A made gully starts with the animal level and inside the map, each boulder held up, and the ferns
+  on an empty square over rock. Turning the drawing into that start is only tested.
+- **Each par that's found for a square of the ferns is the fewest wriggles,** and unless the search
+  was cut short, no square with a way home is missed. Leaving out the squares that don't suit ferns
+  is only tested.
+
+Saves and links:
+
 - **An unfinished attempt's saved text reads back as just that attempt,** with every step of Undo,
-  and one that's home reads back as a fresh one. Whatever text it came from, each step of an attempt
-  is a position that the rules reach from the gully's start, in the wriggles that it counts, without
-  getting home on the way. When the page saves that text, and which it reads, are only tested.
-- Keeping or removing an attempt writes only that gully's own key, and bringing one back writes
-  nothing. The page records an arrival only in the code that handles a press of a wriggle.
-- Recording a score never loses a best one, makes it worse, or changes another gully's. Forgetting
-  one changes no other.
-- **A made gully has a solution that gets home by the rules, and no shorter one than its par,**
-  whether it came from the maker, a link or a save. It starts with the ground and the animal that
-  its layout is read as, level and inside the map. Each boulder is held up, and the ferns are on an
-  empty square over rock. If the check says "No way home", there is none.
-- **Each par that's found for a square of the ferns is the fewest wriggles,** and unless the limit
-  cut the search short, no square with a way home is missed. Leaving out the squares that don't suit
-  ferns, and drawing the marks, are only tested.
-- **A link's text reads back as exactly the layout and the name that it was made from.** For any
-  layout and name, it has **at most 300 characters,** and only the allowed ones. Putting it in an
-  address, the 160 for the twelve, refusing one that's cut short or mistyped, and reading a long one
-  are only tested.
+  and one that's home reads back as a fresh one. Even from edited text, each step is a position that
+  a player could reach from the gully's start, in the wriggles that it counts.
+- Keeping or removing an attempt writes only under that gully's key, and bringing one back writes
+  nothing. Two different made gullies never have the same key. That none has the key of one of the
+  twelve, and that the page uses the right key, are only tested.
+- Only a press of a wriggle can record an arrival. Adding it to the scores never loses a best, makes
+  one worse, or changes another gully's, and forgetting one changes no other. That's about the
+  scores that the page could read: if their saved text is spoiled, they all start afresh.
+- **What follows the # in a link reads back as exactly the gully and the name that it was made
+  from.** It has **at most 300 characters,** and only the allowed ones. Nothing is proved of the
+  address before the #. The 160 for the twelve, refusing a link that's cut short or mistyped, and
+  reading a long one are only tested.
 - **The code that copies a link never uses the browser's storage.** The compiler checks that.
-- Two made gullies with different layouts never have the same key for their best and attempt. That
-  none has the key of one of the twelve, and that the page uses the right key, are only tested.
 
 ## What's checked at run time
 
@@ -206,10 +214,10 @@ An attempt is saved only under a gully that has its start and its ferns.
 - That the twelve's pars are the fewest wriggles possible, by a search of each. The search is also
   compared with a plain chart of the twelve gullies, from every position that can be reached.
 - That each gully's opening advice is true of its solution.
-- The animation as a whole. A test films every wriggle from every position that can be reached, and
-  looks every 7 ms. No two of the animal's squares may overlap, and none may be in rock or a boulder
-  by more than rounding, which is a two-hundredth of a square. Nothing may jump, and no boulder may
-  be in rock or another boulder.
+- The animation as a whole, in the twelve only. A test films every wriggle from every position that
+  can be reached, and looks every 7 ms. No two of the animal's squares may overlap, and none may be
+  in rock or a boulder by more than rounding, which is a two-hundredth of a square. Nothing may
+  jump, and no boulder may be in rock or another boulder.
 - That the balance point is always marked at the center of weight. Page tests weigh the animal as
   it's drawn, in every frame of swings, rolls, falls and a lean in three gullies. The filmed test
   checks the point that the page is given, in all twelve.
@@ -219,7 +227,8 @@ An attempt is saved only under a gully that has its start and its ferns.
 - That attempts are kept across reloads, gullies and tabs. Two tabs play at random, and are compared
   with a plain account of what each should show. Others try spoiled text and full storage.
 - Which fault a draft is given, and when it's too big. The proofs would still pass if more drafts
-  were refused, so generated ones are compared with a plain version, and then played and filmed.
+  were refused, so generated ones are compared with a plain version, and then played. Their
+  animation is only checked not to panic.
 - That the order of drawing makes no difference to a layout.
 - The maker, the list and the zoom, by mouse, finger and keys. Page tests cover keeping, deleting
   and links, with several tabs, spoiled saves, forged links and full storage.
