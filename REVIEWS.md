@@ -61,3 +61,66 @@ These are only blemishes:
 - With full storage, "Your changes couldn't be saved" covers "Next gully" at 1280 by 800.
 - After a reload in the maker, the list marks The Brink as current if a made gully was last opened.
 - "Your gullies" puts "Éboulis" after "Zebra", and a name can be one invisible character (U+3164).
+
+## 2027-01-08, second review, of db2df18
+
+It has two more small bugs, numbered on from those above, which are still open. I found no panic,
+wrong par, or lost best or attempt.
+
+### What I tried
+
+All of it was on the released build, in Chromium. Touch was emulated, and I tried no other browser.
+
+- A separate copy of the rules and of the link's format, written in other languages from the code.
+  The page agreed with it on the pars of 120 made gullies, on every fern mark in 40, and on links.
+- With that copy, searches for a lean that swings past its balance or reaches 89°, which found none,
+  and 54,000 wriggles that knock boulders down drawn staircases, which found bug 4.
+- Touch: taps, strokes and a pinch. Keys: held, with modifiers, and after the focused button has
+  gone. A stroke that's let go outside the picture, and pressing the zoom buttons over the draft.
+- Storage that's blocked outright, coming Back to a cached page after playing in a newer one, a slow
+  script, /index.html, dark mode, and windows down to 320 by 568.
+- Large inputs: 120 made gullies, and attempts of a thousand steps, which opened in about a second.
+  In a gully of 37,000 positions, the slowest answer that I saw to Hint took 3 seconds.
+- 1,350 random presses, links and reloads in two tabs, with no error.
+
+### Bugs
+
+**3. Holding Ctrl+Z in the maker erases the name that was typed.**
+
+- Input: start a blank draft, type "My 5 cliffs" as its name, and click three squares of rock. With
+  the focus still on the picture, hold Ctrl+Z until the key repeats, as one would to undo all three.
+- Right answer: only strokes are taken back. README.md says "Undo takes back a stroke, a change of
+  pose, or the start of a new draft, but not the name."
+- It did: took back one square, then emptied the name at the first repeat, and saved the draft that
+  way. Neither Undo nor a reload brings it back, though Ctrl+Shift+Z does, before a reload. In a copy
+  it's easier to miss: "Rolling Stone two" became "Rolling Stone". A single press is fine.
+
+**4. In a made gully, one boulder can be drawn rolling inside another.**
+
+- Input: open this link, which has par 26, and play W A W W W Q Q Q Q S.
+
+      #g=BlN0YWlycyASHhEFBQEAAgICAAAAAAAAAAAAAAAAAAAAAAAAAAAAAAAAAAAAAH8AAAD_AAAA_wMAAP8HAAD_BwAA_wcAAP8fAAD_HwAA__8AAP__DwD__z8ACQgQDxUQ=eaa9776e
+
+- Right answer: the three boulders stay apart. README.md says that a knocked one goes "never through
+  rock or another boulder". Its only warning of a drawn overlap is of the animal and a boulder.
+- It did: on the last wriggle, drew two boulders as one from column 22 to column 30, for 0.4 seconds,
+  on each try. They part at the end, and come to rest in the right places.
+- Bug 2 also goes deeper than a quarter of a square. In this link, after Q Q Q W W W W Q Q, a boulder
+  goes right through the club, with their middles 0.17 apart. In the same wriggle, one rolls through
+  another that has stopped on (28, 17).
+
+      #g=BlN0YWlycyASHBEGBwAGAgICAAAAAAAAAAAAAAAAAAAAAAAAAAAAAAAAAAAAAAAAAAAAAAAAfwAAAH8AAAB_AAAA_x8AAP8fAAD_fwAA_38AAP__AQD__wEACwsMCw0NERAREQ=e4e7c9f0
+
+### For the owner to decide
+
+6. **A quick tap on the next arrow in the picture is dropped.** On a phone, in The Brink, tap the
+   tail's arrow, and within half a second tap its new arrow, a square away. The animal is at rest and
+   the arrow is showing, but nothing happens. A double click on a leg's arrow also counts once, as a
+   page test expects. Quick taps on the buttons all count. Should they on the arrows?
+7. **A long list of made gullies stutters while its pars are found, on every visit.** With 30, that
+   took 8 seconds, with stalls of up to a third of a second. With 100 it took 38, of which 11 were
+   stalls, of up to three quarters of a second. README.md says "The page stays responsive meanwhile."
+
+This is only a blemish:
+
+- Copy one gully's link and then another's, and both say "Copied."
