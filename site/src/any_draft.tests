@@ -1,6 +1,6 @@
 // These scribble on copies of the twelve, as a player or a forged link might. That makes caves,
 // spikes and piles of boulders, which the twelve don't have.
-import ./drawing/film { Film }
+import ./drawing/filming { expect_sound_film }
 import ./gullies
 import ./rules/balance { center_of_weight }
 import ./rules/design { Design, read_link }
@@ -93,8 +93,7 @@ test "any sound draft can be played, filmed, checked and sent" (
   var rest = course.start
   for move in gullies.all[number - 1].solution + moves {
     outcome = wriggle(rest.scene, move) catch _ { continue }
-    film = Film(rest, outcome)
-    expect film.shot(film.length()).figure.origin.x.is_finite()
+    expect_sound_film(rest, outcome)
     rest = outcome.rest
     ground = rest.scene.ground
     expect Set.of(ground.boulders).size == course.start.scene.ground.boulders.size

@@ -94,6 +94,19 @@ test "between the rules' frames, nothing passes through anything else, and nothi
   try_every_wriggle(all[each(0..all.size)], (before, outcome) => expect_sound_film(before, outcome))
 }
 
+// The milliseconds that all of each gully's wriggles take together.
+const running_times = [
+  86153, 254619, 621658, 186080, 603098, 1093573, 780621, 417089, 752833, 730673, 815003, 661928,
+]
+
+test "the twelve's wriggles keep their pace" {
+  set_time_limit(120s)
+  index = each(0..all.size)
+  var total = 0.0
+  try_every_wriggle(all[index], (before, outcome) => total += Film(before, outcome).length())
+  expect total.round() == F64(running_times[index])
+}
+
 test "a roll in Stepping Stone gets past the corner of a ledge without cutting into it" {
   var rest = all[6].start
   for move in [to_back(:tail), to_belly(:neck), to_belly(:neck), to_back(:neck)] {

@@ -1,10 +1,16 @@
+import random
 import ./filming { expect_sound_film }
 import ../controls { Control }
+import ../rules/animal { Animal, Placement }
 import ../rules/design { read_link }
 import ../rules/drafting { copy_of, painted, par_of }
 import ../rules/faults { start_of }
-import ../rules/layout { Layout }
-import ../rules/wriggle { wriggle }
+import ../rules/grid { Side }
+import ../rules/ground { Ground }
+import ../rules/layout { Layout, most_boulders }
+import ../rules/pose { Pose, all_moves }
+import ../rules/scene { place }
+import ../rules/wriggle { settle, wriggle }
 
 fn linked(link: Str) -> Layout { read_link(link)?.layout else panic("the link can't be read") }
 
@@ -47,4 +53,50 @@ test "the head stays out of a boulder that it has knocked" {
   overhang = painted(painted(copy_of(10), 11, 13, :boulder), 11, 12, :boulder)
   expect play(overhang, "w s x z q") == [(3, 14), (11, 13)]
   expect par_of(overhang) == 12
+}
+
+test "down any stairs, nothing is drawn passing through a boulder" {
+  set_time_limit(300s)
+  try_knocks(each(0..8), (before, outcome) => expect_sound_film(before, outcome))
+}
+
+// Drops the animal on random stairs and wriggles it, until enough tumbles have knocked a boulder.
+fn try_knocks(seed: Int, look: fn(Rest, Outcome)) {
+  var dice = random.new(seed)
+  var count = 0
+  while count < 250 {
+    ground = random_stairs(edit dice)
+    for x in 5..ground.width - 5 by 2 {
+      facing = Side.all[dice.below(2)]
+      animal = Animal(Placement { origin: Cell(x, -6), turns: dice.below(4), facing }, Pose {})
+      var rest = settle(place(ground, animal) else panic("the sky is empty")).rest
+      for _ in 0..20 {
+        outcome = wriggle(rest.scene, all_moves[dice.below(all_moves.size)]) catch _ { continue }
+        if outcome.rest.scene.ground.boulders != rest.scene.ground.boulders {
+          look(rest, outcome)
+          count += 1
+        }
+
+        rest = outcome.rest
+      }
+    }
+  }
+}
+
+// They fill the largest map, go down to either side, and have the odd step up and pile of boulders.
+fn random_stairs(edit dice: random.Rng) -> Ground {
+  var columns = List<Text>()
+  var height = 8 + dice.below(7)
+  while columns.size < 32 {
+    columns.extend(List.filled(1 + dice.below(5), "#".repeat(height)))
+    height = (height + [-3, -2, -2, -1, -1, -1, -1, 1][dice.below(8)]).clamp(0, 14)
+  }
+
+  columns.truncate(32)
+  first = 4 + dice.below(10)
+  for _ in 0..most_boulders { columns[first + dice.below(14)].add("o") }
+  if dice.below(2) == 0 { columns.reverse() }
+  rows =
+    List.filled_by(18, y => columns.map(it => "{Char(it.pad_end(18, fill: '.')[17 - y])}").join(""))
+  Ground(rows.join("\n"))
 }

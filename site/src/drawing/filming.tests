@@ -18,7 +18,7 @@ pub fn expect_sound_film(before: Rest, outcome: Outcome) {
     expect depth_in_rock(shot) < hairline
     expect depth_in_boulders(shot) < hairline
     expect are_squares_apart(shot.figure) and are_parts_on_their_squares(shot.figure)
-    expect are_boulders_clear(shot)
+    expect depth_of_boulders(shot) < hairline
     expect is_level_or_overbalanced(shot)
     expect distance(shot.figure.center, weighted_mean(shot.figure)) < rounding
     expect distance(shot.figure.origin, last.figure.origin) < 0.3
@@ -94,18 +94,19 @@ fn are_parts_on_their_squares(figure: Figure) -> Bool {
     == [figure.mid_tail, figure.club, figure.head, figure.hind_foot, figure.front_foot]
 }
 
-// Points of a boulder, which is drawn a little smaller than its square.
-const rim = [-0.45, 0.0, 0.45]
-
-fn are_boulders_clear(shot: Shot) -> Bool {
+// How far a boulder reaches into rock or another boulder, at the deepest.
+fn depth_of_boulders(shot: Shot) -> F64 {
+  var deepest = 0.0
   for later, middle in shot.boulders {
-    if shot.boulders[..later].any(other => distance(middle, other) < 0.96) { return false }
-    if rim.any(x => rim.any(y => shot.scene.ground.is_rock(cell_under(middle + Point(x, y))))) {
-      return false
+    corner = cell_under(middle - Point(0.5, 0.5))
+    near = [corner, corner.moved(1, 0), corner.moved(0, 1), corner.moved(1, 1)]
+    rock = near.filter(cell => shot.scene.ground.is_rock(cell)).map(cell => Point.middle_of(cell))
+    for other in rock + shot.boulders[..later] {
+      deepest = max(deepest, overlap(Point(1.0, 0.0), other - middle))
     }
   }
 
-  true
+  deepest
 }
 
 // The gauge and the supports are drawn from the shot's scene. So whenever the animal is seen at an
