@@ -48,6 +48,9 @@ been tried in Chromium. It needs Node 22.15 or later to build.
   they're stopped. It treats one as rock if that's behind the edge, or would run into the animal. A
   swing or a lean doesn't move them, so one can hold up a lean. The blow is judged before rock lifts
   the animal, so a boulder can set off with it about a fifth of a square away.
+- A boulder, rolling or still, is never drawn in the animal's squares, rock or another boulder, by
+  more than rounding, which is a two-hundredth of a square. After a blow, the roll pauses while the
+  boulder goes up to four squares, and for longer only if something would otherwise meet it.
 - It's home when it's upright on two straight legs, with something under each foot, and one foot
   level with the ferns and within two squares. Par earns three fronds, up to three more wriggles
   earns two, and any other arrival earns one.
@@ -118,6 +121,7 @@ been tried in Chromium. It needs Node 22.15 or later to build.
 
 These must always hold:
 
+- Nothing is drawn passing through a boulder, in any gully.
 - Every gully that can be kept, or opened from a link or a save, has a solution replayed under the
   same rules, and no shorter one than its par.
 - A link opens exactly the gully that it was made from.
@@ -146,8 +150,8 @@ Play:
 - **Its squares never overlap each other, rock or a boulder that's lying still:** at rest, at both
   stages of a swing, at each square of a fall, and in each frame of a roll or a lean. Those frames
   are at most 3° apart, and the tilts that the animation adds between them are clear too. No part
-  passes through another. Keeping clear of a boulder that's still rolling isn't proved, and in some
-  made gullies the two are drawn overlapping for a moment (see REVIEWS.md).
+  passes through another. That a boulder that's still rolling keeps clear of the animal, and of
+  other boulders, is only tested.
 - **A wriggle is one swing, and then only falls and rolls, each starting where the last ended.** The
   swing moves just one part, to its next pose, and moves the body only if the part has no room. It
   falls only when nothing holds it up, and straight down. A roll is a whole quarter turn, and lands
@@ -214,10 +218,11 @@ An attempt is saved only under a gully that has its start and its ferns.
 - That the twelve's pars are the fewest wriggles possible, by a search of each. The search is also
   compared with a plain chart of the twelve gullies, from every position that can be reached.
 - That each gully's opening advice is true of its solution.
-- The animation as a whole, in the twelve only. A test films every wriggle from every position that
-  can be reached, and looks every 7 ms. No two of the animal's squares may overlap, and none may be
-  in rock or a boulder by more than rounding, which is a two-hundredth of a square. Nothing may
-  jump, and no boulder may be in rock or another boulder.
+- The animation as a whole. Tests film every wriggle from every position that can be reached in the
+  twelve, 2,000 tumbles that knock boulders down random stairs, and play in generated drafts. They
+  look every 7 ms. No two of the animal's squares may overlap, and nothing may jump. Neither the
+  animal nor a boulder may be in rock or another boulder by more than rounding. On the stairs, a
+  pause may be longer than usual only where there would have been an overlap.
 - That the balance point is always marked at the center of weight. Page tests weigh the animal as
   it's drawn, in every frame of swings, rolls, falls and a lean in three gullies. The filmed test
   checks the point that the page is given, in all twelve.
@@ -227,8 +232,7 @@ An attempt is saved only under a gully that has its start and its ferns.
 - That attempts are kept across reloads, gullies and tabs. Two tabs play at random, and are compared
   with a plain account of what each should show. Others try spoiled text and full storage.
 - Which fault a draft is given, and when it's too big. The proofs would still pass if more drafts
-  were refused, so generated ones are compared with a plain version, and then played. Their
-  animation is only checked not to panic.
+  were refused, so generated ones are compared with a plain version, and then played.
 - That the order of drawing makes no difference to a layout.
 - The maker, the list and the zoom, by mouse, finger and keys. Page tests cover keeping, deleting
   and links, with several tabs, spoiled saves, forged links and full storage.

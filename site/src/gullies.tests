@@ -91,7 +91,10 @@ fn depth_in(cell: Cell, figure: Figure) -> F64 {
 
 test "between the rules' frames, nothing passes through anything else, and nothing jumps" {
   set_time_limit(300s)
-  try_every_wriggle(all[each(0..all.size)], (before, outcome) => expect_sound_film(before, outcome))
+  try_every_wriggle(
+    all[each(0..all.size)],
+    (before, outcome) => expect_sound_film(before, outcome, stride: 0.3),
+  )
 }
 
 // The milliseconds that all of each gully's wriggles take together.

@@ -2,6 +2,7 @@
 // happens. A film glides through a swing or a fall, but a glide at an angle could cut into rock, so
 // there it goes straight from one tilt that fits to the next.
 import ./figure { Figure }
+import ./glide { Glide }
 import ./passage { tilts_between }
 import ./point { Point }
 import ../rules/boulders { Run }
@@ -18,7 +19,7 @@ const fall_time_per_square = 55.0
 const lean_time_per_degree = 8.0
 const boulder_time_per_square = 45.0
 
-// A knocked boulder gets this many squares ahead before the roll goes on.
+// A knocked boulder gets at least this many squares ahead before the roll goes on.
 const head_start = 4
 
 // What's on the screen at one instant. `scene` is the one whose balance is being shown.
@@ -47,6 +48,15 @@ pub data Cue { time: F64, noise: Noise, dust: List<Point> }
 pub type Film { keyframes: List<Keyframe>, runs: List<(F64, Run)> = [], cues: List<Cue> = [] }
 
 pub fn Film.new(before: Rest, outcome: Outcome) -> Film {
+  var film = Film.hasty(before, outcome)
+
+  // A longer wait for one boulder puts off all that follows alike, so the later ones stay clear.
+  for index in reverse 0..film.runs.size { film.wait_for_run(index) }
+  film
+}
+
+// It gives each boulder only the usual head start.
+fn Film.hasty(before: Rest, outcome: Outcome) -> Film {
   first = Keyframe { time: 0.0, figure: Shot(before).figure, scene: before.scene }
   var film = Film { keyframes: [first] }
   if before.lean is some(tip) { film.add_heave(tip) }
@@ -131,6 +141,67 @@ fn Film.add_tilt(edit self, duration: F64, tip: Tip, tilt: Tilt, is_tumbling: Bo
     scene: tip.scene,
     is_tumbling,
     is_glided_to: false,
+  })
+}
+
+// The rules take a knocked boulder to be at the end of its path at once, and clear that path only
+// of what's there at the blow. So the pause after the blow goes on, a square at a time, until
+// nothing later would meet the boulder. At worst, that's until it has stopped.
+fn Film.wait_for_run(edit self, index: Int) {
+  (start, run) = copy @runs[index]
+  steps = glides_along(run, start)
+  end = steps[steps.size - 1].end
+  others = @animal_between(start, end) + @boulders_after(index, end)
+  next_knock = @runs[index + 1..].first_where(((_, later)) => later.boulder == run.boulder)?.0
+  var wait = 0.0
+  while (next_knock else end) + wait < end
+      or glides_along(run, start - wait).any(step => others.any(other => step.meets(other))) {
+    wait += boulder_time_per_square
+  }
+
+  for edit keyframe in @keyframes {
+    if keyframe.time > start { keyframe.time += wait }
+  }
+
+  for edit later in @runs[index + 1..] { later.0 += wait }
+  for edit cue in @cues {
+    if cue.time > start { cue.time += wait }
+  }
+}
+
+// What it does from the first keyframe after `start`. It doesn't swing once it has struck a
+// boulder, so its squares all move together.
+fn Film.animal_between(self, start: F64, end: F64) -> List<Glide> {
+  var glides = List<Glide>()
+  for index, last in @keyframes {
+    if not (start < last.time < end) { continue }
+    next = @keyframes.get(index + 1) else Keyframe { ..last, time: end }
+    glides.push(Glide {
+      start: last.time,
+      end: next.time,
+      middles: last.figure.squares.map(((own, _)) => last.figure.locate(own)),
+      degrees: last.figure.degrees,
+      shift: if next.is_glided_to { next.figure.origin - last.figure.origin } else { Point {} },
+    })
+  }
+
+  glides
+}
+
+// Each boulder that's knocked after this run rolls, and then lies where it stops.
+fn Film.boulders_after(self, index: Int, end: F64) -> List<Glide> {
+  @runs[index + 1..].flat_map(((start, run)) => {
+    steps = glides_along(run, start)
+    steps + [Glide { start: steps[steps.size - 1].end, end, middles: [Point.middle_of(run.end())] }]
+  })
+}
+
+fn glides_along(run: Run, start: F64) -> List<Glide> {
+  List.filled_by(run.path.size - 1, i => Glide {
+    start: start + boulder_time_per_square * F64(i),
+    end: start + boulder_time_per_square * F64(i + 1),
+    middles: [Point.middle_of(run.path[i])],
+    shift: Point.at(run.path[i + 1]) - Point.at(run.path[i]),
   })
 }
 

@@ -1,5 +1,5 @@
 import random
-import ./filming { expect_sound_film }
+import ./filming { depth_in_boulders, depth_of_boulders, expect_sound_film, hairline }
 import ../controls { Control }
 import ../rules/animal { Animal, Placement }
 import ../rules/design { read_link }
@@ -58,6 +58,25 @@ test "the head stays out of a boulder that it has knocked" {
 test "down any stairs, nothing is drawn passing through a boulder" {
   set_time_limit(300s)
   try_knocks(each(0..8), (before, outcome) => expect_sound_film(before, outcome))
+}
+
+test "a tumble is held up only if something would otherwise be drawn in a boulder" {
+  set_time_limit(300s)
+  try_knocks(each(0..8), (before, outcome) => {
+    hasty = Film.hasty(before, outcome)
+    if Film(before, outcome) != hasty { expect shows_overlap(hasty) }
+  })
+}
+
+fn shows_overlap(film: Film) -> Bool {
+  var time = 0.0
+  while not film.is_over(time) {
+    shot = film.shot(time)
+    if max(depth_in_boulders(shot), depth_of_boulders(shot)) > hairline { return true }
+    time += 0.25
+  }
+
+  false
 }
 
 // Drops the animal on random stairs and wriggles it, until enough tumbles have knocked a boulder.

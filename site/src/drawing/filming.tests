@@ -7,8 +7,9 @@ import ../rules/balance { passed_edge }
 import ../rules/grid { Cell, Side }
 import ../rules/wriggle { Outcome, Rest }
 
-// Nothing passes through anything else, and nothing jumps.
-pub fn expect_sound_film(before: Rest, outcome: Outcome) {
+// Nothing passes through anything else, and nothing jumps. `stride` is how far the animal may go
+// between two looks, which can take in a whole frame of the rules and the drop after it.
+pub fn expect_sound_film(before: Rest, outcome: Outcome, stride: F64 = 0.5) {
   film = Film(before, outcome)
   var last = Shot(before)
   var time = 0.0
@@ -21,7 +22,7 @@ pub fn expect_sound_film(before: Rest, outcome: Outcome) {
     expect depth_of_boulders(shot) < hairline
     expect is_level_or_overbalanced(shot)
     expect distance(shot.figure.center, weighted_mean(shot.figure)) < rounding
-    expect distance(shot.figure.origin, last.figure.origin) < 0.3
+    expect distance(shot.figure.origin, last.figure.origin) < stride
     expect shot.boulders.size == last.boulders.size
     for i, boulder in shot.boulders { expect distance(boulder, last.boulders[i]) < 0.18 }
     last = shot
@@ -55,7 +56,7 @@ pub fn depth_in_rock(shot: Shot) -> F64 {
 }
 
 // A boulder counts as a whole square, as it does in the rules.
-fn depth_in_boulders(shot: Shot) -> F64 {
+pub fn depth_in_boulders(shot: Shot) -> F64 {
   axis = Point(1.0, 0.0).turned(shot.figure.degrees)
   var deepest = 0.0
   for boulder in shot.boulders {
@@ -95,7 +96,7 @@ fn are_parts_on_their_squares(figure: Figure) -> Bool {
 }
 
 // How far a boulder reaches into rock or another boulder, at the deepest.
-fn depth_of_boulders(shot: Shot) -> F64 {
+pub fn depth_of_boulders(shot: Shot) -> F64 {
   var deepest = 0.0
   for later, middle in shot.boulders {
     corner = cell_under(middle - Point(0.5, 0.5))
