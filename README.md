@@ -80,9 +80,14 @@ been tried in Chromium. It needs Node 22.15 or later to build.
 - A draft is a copy of any gully, or blank at 20 by 12 or 32 by 18. A blank one has no rock, and has
   the animal and the ferns on its floor. Six boulders is the most. Rock and a boulder replace
   each other, and the eraser takes either. The animal lies on its back, in any resting pose.
-- Undo takes back a stroke, a change of pose, or the start of a new draft, but not the name. The
+- Undo takes back a stroke, a change of pose, or the start of a new draft, but never the name. The
   browser keeps the draft that any tab changed last, without its Undo. A tab that's reloaded in the
   maker comes back to it.
+- "Make a gully" offers the draft that any tab saved last, with its name. After starting a new one,
+  Undo brings back that drawing, and then the one that this tab held, if that's another. A tab that
+  stays in the maker keeps its own drawing, whatever another saves.
+- A draft that the browser couldn't save is still "your draft" in its own tab. If another tab has
+  saved one since, that's offered beside it, and whichever is chosen, Undo brings back the other.
 - After each change, the verdict is the first of these that applies. It's never an earlier draft's.
   1. The animal overlaps rock or a boulder, or is outside the map. Those of its squares are marked.
   2. A boulder has nothing under it, and is marked. The animal doesn't hold one up.
@@ -122,6 +127,7 @@ been tried in Chromium. It needs Node 22.15 or later to build.
 These must always hold:
 
 - Nothing is drawn passing through a boulder, in any gully.
+- No choice in "Make a gully" loses a drawing that Undo can't bring back.
 - Every gully that can be kept, or opened from a link or a save, has a solution replayed under the
   same rules, and no shorter one than its par.
 - A link opens exactly the gully that it was made from.
@@ -233,6 +239,8 @@ An attempt is saved only under a gully that has its start and its ferns.
   with a plain account of what each should show. Others try spoiled text and full storage.
 - Which fault a draft is given, and when it's too big. The proofs would still pass if more drafts
   were refused, so generated ones are compared with a plain version, and then played.
+- Which draft is offered, and that no choice loses a drawing. Two tabs draw, choose, reload and run
+  out of storage at random.
 - That the order of drawing makes no difference to a layout.
 - The maker, the list and the zoom, by mouse, finger and keys. Page tests cover keeping, deleting
   and links, with several tabs, spoiled saves, forged links and full storage.

@@ -1,5 +1,6 @@
 // The state of the maker: the draft, its Undo and the tool in hand.
 import json { Json }
+import storage
 import extra/undo
 import widgets/shortcuts { Keys }
 import ./controls { Control }
@@ -17,8 +18,8 @@ pub table Tool | label: Str | keys: Keys {
   pan          | "Pan"      | "6"
 }
 
-data Draft { name: Text, layout: Layout }
-Draft is Json { is_saved = true }
+pub data Draft { name: Text, layout: Layout }
+pub Draft is Json { is_saved = true }
 
 // All that one pointer does while it's down is one step of Undo.
 data Stroke { pointer: Int, last: Cell, before: Layout }
@@ -27,6 +28,11 @@ const draft_key = "draft"
 const open_key = "is-making"
 
 var draft = saved_draft()
+
+// What the browser has now, and what it had when this tab last took that up or saved its own.
+var in_browser = saved_draft()
+var last_shared = saved_draft()
+
 var history = undo.History<Layout>.new(max_steps: Size.max_items())
 var stroke: Stroke? = none
 
@@ -40,7 +46,14 @@ pub var cursor = Cell(0, 0)
 // Why the latest change was refused, if it was.
 pub var excuse: Text? = none
 
-pub live has_draft = @draft is not none
+live other_tabs = storage.watch(draft_key, on.outside_change: @in_browser = saved_draft())
+
+// A draft that another tab has saved since.
+pub live from_elsewhere = if @in_browser == @last_shared { none } else { @in_browser }
+
+// The draft to go on with. One that couldn't be saved comes first, since no other tab has it.
+pub live offered = if @is_saved and @from_elsewhere is not none { @from_elsewhere } else { @draft }
+
 pub live layout = @draft?.layout else Layout.blank(20, 12)
 pub live name = @draft?.name else ""
 pub live can_undo = @history.can_undo()
@@ -51,20 +64,52 @@ fn save(take next: Draft) {
   @excuse = none
   if @draft == next { return }
   @is_saved = Storage.set(:local, draft_key, json.encode(next))
+  if @is_saved { note_shared(next) }
   @draft = next
+}
+
+fn note_shared(shared: Draft) {
+  @in_browser = shared
+  @last_shared = shared
 }
 
 fn draw(take next: Layout) { save(Draft { name: @name, layout: next }) }
 
 // Makes a change as one step of Undo.
 fn change(take next: Layout) {
-  end_stroke()
-  if @has_draft and next != @layout { @history.record(@layout) }
+  make_way_for(next)
   draw(next)
 }
 
-// Undo brings back the draft that this replaces.
+fn make_way_for(next: Layout) {
+  end_stroke()
+  if @draft is not none and next != @layout { @history.record(@layout) }
+}
+
+// Takes up any draft that another tab has saved, as one step of Undo.
+pub fn catch_up() {
+  // A page that was asleep may not have heard of it.
+  @in_browser = saved_draft()
+  latest = copy @from_elsewhere else return
+  make_way_for(latest.layout)
+  note_shared(latest)
+  @draft = latest
+  @is_saved = true
+  @excuse = none
+}
+
+// If this tab's draft couldn't be saved, it stays, and Undo brings back the other tab's.
+pub fn go_on() {
+  unsaved = if @is_saved { none } else { copy @draft }
+  catch_up()
+  own = unsaved else return
+  change(own.layout)
+  rename(own.name)
+}
+
+// Undo brings back the draft that was saved last, and then this tab's, if that's another.
 pub fn start(first: Layout, title: Str) {
+  catch_up()
   change(first)
   rename(title)
   @tool = :rock

@@ -43,6 +43,40 @@ test "a tab that knew an earlier state of the draft goes on from the latest" {
   expect first.value("Name") == "Later"
 }
 
+test "a draft that couldn't be saved is offered beside one that another tab has saved since" {
+  set_time_limit(120s)
+  first = open_draft("Blank, 20 by 12")
+  second = open_tab("/")
+  first.set_storage_full(true)
+  dab(first, "Rock", 9, 5)
+  first.click("Gullies")
+  first.click("Make a gully")
+  expect first.texts(css("dialog strong")) == [go_on]
+
+  first.set_storage_full(false)
+  start_draft(second, go_on)
+  dab(second, "Rock", 11, 5)
+  expect first.texts(css("dialog strong")) == [go_on, "Go on with another tab's draft"]
+  (mine, theirs) = ([(9, 5)], [(11, 5)])
+  (card, shown, undone) =
+    each((go_on, mine, theirs), ("Go on with another tab's draft", theirs, mine))
+  first.click(card)
+  expect rock_in(first, 20, 12) == shown
+  first.click("Undo")
+  expect rock_in(first, 20, 12) == undone
+}
+
+test "of two tabs that stay in the maker, each keeps its drawing, and the last change is saved" {
+  set_time_limit(120s)
+  (first, second) = (open_draft("Blank, 20 by 12"), open_tab("/"))
+  start_draft(second, go_on)
+  dab(first, "Rock", 9, 5)
+  dab(second, "Rock", 11, 5)
+  expect rock_in(first, 20, 12) == [(9, 5)] and rock_in(second, 20, 12) == [(11, 5)]
+  first.reload()
+  expect rock_in(first, 20, 12) == [(11, 5)]
+}
+
 type Act = paint | undo | leave | reload | fill_storage(Bool) | choose(card: Text, undoes: Bool)
 
 // `drawing` is the outline of its rock.

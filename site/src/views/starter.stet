@@ -2,7 +2,7 @@
 import ./cards { Card, Cards }
 import ./popup { Popup }
 import ../gullies
-import ../maker
+import ../maker { Draft }
 import ../rules/layout { Layout, blank_sizes }
 import ../shelf
 import ../visits
@@ -10,22 +10,35 @@ import ../visits
 pub view Starter(on.close) {
   fn start(layout: Layout, name: Str) {
     maker.start(layout, name)
-    go_on()
+    enter()
   }
 
-  fn go_on() {
+  fn enter() {
     visits.open_maker()
     on.close()
   }
 
   <Popup title="Make a gully" on.close={on.close()}>
     <Cards>
-      if maker.has_draft {
-        <li>
-          <Card layout={maker.layout} on.click={go_on()}>
-            <strong>"Go on with your draft"</strong>
-          </Card>
-        </li>
+      if maker.offered is some(draft) {
+        <Offer
+          draft={draft}
+          words="Go on with your draft"
+          on.choose={
+            maker.go_on()
+            enter()
+          }
+        />
+      }
+      if not maker.is_saved and maker.from_elsewhere is some(draft) {
+        <Offer
+          draft={draft}
+          words="Go on with another tab's draft"
+          on.choose={
+            maker.catch_up()
+            enter()
+          }
+        />
       }
       for (width, height) in blank_sizes key width {
         blank = Layout.blank(width, height)
@@ -48,4 +61,18 @@ pub view Starter(on.close) {
       }
     </Cards>
   </Popup>
+}
+
+view Offer(draft: Draft, words: Str, on.choose) {
+  <li>
+    <Card
+      layout={draft.layout}
+      aria-label={words}
+      aria-description={draft.name}
+      on.click={on.choose()}
+    >
+      <strong>{words}</strong>
+      <small>{draft.name}</small>
+    </Card>
+  </li>
 }
