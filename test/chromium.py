@@ -36,7 +36,8 @@ class Page:
                 return reply["result"]
 
     def evaluate(self, expression):
-        return self.call("Runtime.evaluate", expression=expression)["result"].get("value")
+        reply = self.call("Runtime.evaluate", expression=expression, returnByValue=True)
+        return reply["result"].get("value")
 
     def wait_for(self, condition):
         deadline = time.monotonic() + 60
@@ -48,6 +49,12 @@ class Page:
         self.evaluate("window.isOld = true; localStorage.clear()")
         self.call("Page.navigate", url=self.address)
         self.wait_for("!window.isOld && document.readyState == 'complete'")
+
+    def click(self, words):
+        button = ("[...document.querySelectorAll('button')]"
+                  f".find(it => (it.ariaLabel + it.innerText).includes('{words}'))")
+        self.wait_for(f"{button}?.disabled === false")
+        self.evaluate(f"{button}.click()")
 
     def press(self, typed, place):
         """Presses the key that's in the place of a US letter, and lets the animal come to rest."""

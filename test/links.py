@@ -11,27 +11,21 @@ from chromium import Page
 SAVED = "JSON.stringify([{...localStorage}, {...sessionStorage}])"
 
 
-def click(page, words):
-    button = f"[...document.querySelectorAll('button')].find(it => it.innerText.includes('{words}'))"
-    page.wait_for(f"{button}?.disabled === false")
-    page.evaluate(f"{button}.click()")
-
-
 def keep_the_brink_as(page, name):
     page.start_afresh()
     for words in ["Gullies", "Make a gully", "The Brink"]:
-        click(page, words)
+        page.click(words)
     field = "document.querySelector('[aria-label=Name]')"
     page.wait_for(f"!!{field}")
     page.evaluate(f"{field}.value = {json.dumps(name)}")
     page.evaluate(f"{field}.dispatchEvent(new Event('input', {{bubbles: true}}))")
-    click(page, "Keep")
-    click(page, "Gullies")
+    page.click("Keep")
+    page.click("Gullies")
     page.wait_for("!!document.querySelector('.chores')")
 
 
 def copy_link(page):
-    click(page, "Copy link")
+    page.click("Copy link")
     page.wait_for("!!document.querySelector('.chores input')")
     return page.read(".chores input", "value")
 
