@@ -88,6 +88,9 @@ been tried in Chromium. It needs Node 22.15 or later to build.
   stays in the maker keeps its own drawing, whatever another saves.
 - A draft that the browser couldn't save is still "your draft" in its own tab. If another tab has
   saved one since, that's offered beside it, and whichever is chosen, Undo brings back the other.
+- A double click or double tap on a card, here or in the list of gullies, does just what a single
+  one does. For half a second, another press on that spot is ignored, unless one lands elsewhere
+  first. An Enter that's held on a card paints nothing.
 - After each change, the verdict is the first of these that applies. It's never an earlier draft's.
   1. The animal overlaps rock or a boulder, or is outside the map. Those of its squares are marked.
   2. A boulder has nothing under it, and is marked. The animal doesn't hold one up.
@@ -246,6 +249,8 @@ An attempt is saved only under a gully that has its start and its ferns.
   and links, with several tabs, spoiled saves, forged links and full storage.
 - That a copied link comes into view. test/links.py tries that in a Chromium that refuses to copy,
   and sends odd names.
+- That two presses on a card do what one does. test/cards.py tries that in Chromium, by mouse and
+  by finger, over each kind of control that a card covers.
 - Other keyboards. test/keyboards.py plays every key in Chromium, in several layouts.
 
 ## The code

@@ -10,7 +10,9 @@ from chromium import Page
 
 GULLIES, STARTS = ["Gullies"], ["Gullies", "Make a gully"]
 CARDS = "dialog li > button"
-CONTROLS = "button, input, .handle, .picture, #verdict"
+
+# Of a row of buttons, one is enough.
+CONTROLS = "button:first-of-type, input, .handle:first-child, .picture, #verdict"
 
 # All that a stray press could change.
 STATE = """JSON.stringify([
@@ -30,7 +32,7 @@ def boxes(page, selector):
 
 
 def state_of(page):
-    time.sleep(0.1)
+    page.call("Runtime.evaluate", expression="new Promise(requestAnimationFrame)", awaitPromise=True)
     return page.evaluate(STATE)
 
 
@@ -43,12 +45,12 @@ def show(page, buttons):
 
 def click(page, x, y, count):
     for kind in ("mousePressed", "mouseReleased"):
-        page.call("Input.dispatchMouseEvent", type=kind, x=x, y=y, button="left", clickCount=count)
+        page.send("Input.dispatchMouseEvent", type=kind, x=x, y=y, button="left", clickCount=count)
 
 
 def tap(page, x, y, _):
-    page.call("Input.dispatchTouchEvent", type="touchStart", touchPoints=[{"x": x, "y": y}])
-    page.call("Input.dispatchTouchEvent", type="touchEnd", touchPoints=[])
+    page.send("Input.dispatchTouchEvent", type="touchStart", touchPoints=[{"x": x, "y": y}])
+    page.send("Input.dispatchTouchEvent", type="touchEnd", touchPoints=[])
 
 
 def use(page, width, press):
@@ -71,8 +73,8 @@ def shared_point(one, other):
 def state_after(page, buttons, press, points):
     show(page, buttons)
     for count, (x, y) in enumerate(points):
+        time.sleep(0.05 * count)
         press(page, x, y, count + 1)
-        time.sleep(0.08)
     return state_of(page)
 
 

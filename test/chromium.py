@@ -21,18 +21,30 @@ class Page:
              "--no-sandbox", "--remote-debugging-pipe", f"--user-data-dir={profile}"],
             stdin=subprocess.PIPE, stdout=subprocess.PIPE)
         self.session = {}
+        self.unanswered = 0
         tab = self.call("Target.createTarget", url="about:blank")
         self.session = self.call("Target.attachToTarget", flatten=True, **tab)
 
-    def call(self, method, **params):
+    def send(self, method, **params):
+        """Doesn't wait for the page, any more than a hand does."""
         request = {"id": 1, "method": method, "params": params, **self.session}
         self.browser.stdin.write(json.dumps(request).encode() + b"\0")
         self.browser.stdin.flush()
+        self.unanswered += 1
+
+    def call(self, method, **params):
+        while self.unanswered:
+            self.receive()
+        self.send(method, **params)
+        return self.receive()
+
+    def receive(self):
         while True:
             # A message ends with a zero byte.
             message = b"".join(iter(lambda: self.browser.stdout.read(1).strip(b"\0"), b""))
             reply = json.loads(message)
             if "id" in reply:
+                self.unanswered -= 1
                 return reply["result"]
 
     def evaluate(self, expression):

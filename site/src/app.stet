@@ -14,6 +14,7 @@ import ./views/chooser { Chooser }
 import ./views/easel { Easel }
 import ./views/help { Help }
 import ./views/panel { Panel }
+import ./views/shield { Shield }
 import ./views/stage { Hour, Stage }
 import ./views/starter { Starter }
 import ./views/toolbox { Toolbox }
@@ -77,6 +78,7 @@ view Page() {
     }
     if @overlay == :starter { <Starter on.close={@overlay = none}/> }
     if @overlay == :help { <Help on.close={@overlay = none}/> }
+    <Shield/>
     <dialog.ConfirmDialog/>
     <toasts.ToastList/>
   </div>

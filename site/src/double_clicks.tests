@@ -1,9 +1,9 @@
 // A card goes at its first click, and leaves the second to whatever was under it.
 import json
-import test_tabs { becomes_true, css, wait }
+import test_tabs { becomes_true }
 import ./gullies
 import ./making { verdict_in }
-import ./reading { open_muted, text_of }
+import ./reading { open_muted }
 import ./rules/drafting { copy_of }
 
 with test_tabs

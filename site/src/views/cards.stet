@@ -1,5 +1,6 @@
 import ./dinosaur { Dinosaur }
 import ./landscape { Boulder, Ferns }
+import ./shield
 import ../drawing/crags { Crags }
 import ../drawing/figure { Figure }
 import ../drawing/point { Point }
@@ -8,9 +9,11 @@ import ../rules/layout { Layout }
 // A grid of cards, each in its own <li>.
 pub view Cards(children: view(), ...ol) {<ol ...>children()</ol>}
 
-// A button with a small picture of a gully.
+// A button with a small picture of a gully. A click that comes from a key has a count of 0.
 pub view Card(layout: Layout, children: view(), ...button) {
-  <button class="plain" ...><Thumbnail layout={layout}/>children()</button>
+  <button class="plain" on.click={if event.click_count > 0 { shield.cover(event) }} ...>
+    <Thumbnail layout={layout}/>children()
+  </button>
 }
 
 view Thumbnail(layout: Layout) {

@@ -106,7 +106,9 @@ fn hear_key(event: KeyEvent) {
     else => return
   }
 
-  if event.shift or not event.key.starts_with("Arrow") { maker.use_tool_at_cursor() }
+  // An Enter that repeats may still be held from choosing a card.
+  uses_tool = if event.key.starts_with("Arrow") { event.shift } else { not event.repeat }
+  if uses_tool { maker.use_tool_at_cursor() }
   viewfinder.look_at(@bounds.share_of(Point.middle_of(maker.cursor)))
   event.prevent_default()
   event.stop_propagation()
