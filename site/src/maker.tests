@@ -136,3 +136,18 @@ test "random clicks and reloads in the maker don't break it" {
   set_time_limit(120s)
   open_draft("Copy The Brink").run_random_steps(60)
 }
+
+test "a held Ctrl+Z takes back one stroke, and leaves the name" {
+  set_time_limit(120s)
+  tab = open_draft("Blank, 20 by 12")
+  tab.type("Name", "My 5 cliffs")
+  for x in [1.5, 2.5, 3.5] { drag(tab, [(x, 3.5)]) }
+  expect tab.is_focused(easel)
+  for key in ["ctrl", "z"] { tab.key_down(key) }
+  for _ in 0..5 { tab.key_repeat("z") }
+  for key in ["z", "ctrl"] { tab.key_up(key) }
+  for _ in 0..2 {
+    expect rock_in(tab, 20, 12) == [(1, 3), (2, 3)] and tab.value("Name") == "My 5 cliffs"
+    tab.reload()
+  }
+}
