@@ -83,6 +83,8 @@ been tried in Chromium. It needs Node 22.15 or later to build.
 - Undo takes back a stroke, a change of pose, or the start of a new draft, but never the name. The
   browser keeps the draft that any tab changed last, without its Undo. A tab that's reloaded in the
   maker comes back to it.
+- A held Ctrl+Z counts once. The browser's own undo and redo reach the name only while its field has
+  the focus.
 - "Make a gully" offers the draft that any tab saved last, with its name. After starting a new one,
   Undo brings back that drawing, and then the one that this tab held, if that's another. A tab that
   stays in the maker keeps its own drawing, whatever another saves.
@@ -251,6 +253,8 @@ An attempt is saved only under a gully that has its start and its ferns.
   and sends odd names.
 - That two presses on a card do what one does. test/cards.py tries that in Chromium, by mouse and
   by finger, over each kind of control that a card covers.
+- That the browser's undo and redo leave the name alone. test/undoing.py asks for them in Chromium,
+  by keys and as a menu does, with the focus in the field and out of it.
 - Other keyboards. test/keyboards.py plays every key in Chromium, in several layouts.
 
 ## The code

@@ -31,6 +31,7 @@ WAYS = {
     "Ctrl+Z": shortcut("z", "Z", CTRL),
     "Ctrl+Z, in Russian": shortcut("я", "Z", CTRL),
     "Undo in the menu": menu("undo"),
+    "Undo by an extension": lambda page: page.evaluate("document.execCommand('undo')"),
     "Ctrl+Shift+Z": shortcut("Z", "Z", CTRL | SHIFT),
     "Ctrl+Y": shortcut("y", "Y", CTRL),
     "Redo in the menu": menu("redo"),
@@ -76,7 +77,7 @@ def only_the_field_with_the_focus_is_undone(page):
 
 
 def in_the_field_each_way_still_works(page):
-    for (way, ask), name in zip(WAYS.items(), [""] * 3 + ["Not My 5 cliffs"] * 3, strict=True):
+    for (way, ask), name in zip(WAYS.items(), [""] * 4 + ["Not My 5 cliffs"] * 3, strict=True):
         name_a_draft(page)
         page.read("#easel", "focus()")
         page.read(NAME, "focus()")

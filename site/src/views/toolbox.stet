@@ -1,4 +1,5 @@
 // The maker's tools and buttons.
+import browser
 import icons { Drawing, Icon }
 import ./pad { PosePad }
 import ./panel { Sidebar }
@@ -58,12 +59,14 @@ view Keeping() {
 
   <form on.submit={visits.keep_and_open(@name else return, inspector.solved else return)}>
     <input
+      id="name"
       aria-label="Name"
       placeholder="Name it, to keep it"
       autocomplete="off"
       aria-invalid={@name is none and not maker.name.is_empty()}
       value={maker.name}
-      on.input={maker.rename(value)}
+      on.beforeinput={if is_stray_undo(event) { event.prevent_default() }}
+      on.input={if not is_stray_undo(event) { maker.rename(value) }}
     />
     <button class="primary" disabled={@name is none or inspector.solved is none}>"Keep"</button>
   </form>
@@ -72,6 +75,12 @@ view Keeping() {
       "A name has 1 to {longest_name} characters, and can't be blank."
     </p>
   }
+}
+
+// The browser's own undo and redo go to the field that was typed in last, wherever the focus is.
+// One that an extension asks for can't be prevented, and is only ignored.
+fn is_stray_undo(event: TextEvent) -> Bool {
+  event.input_type.starts_with("history") and document.active_element?.id != "name"
 }
 
 fn guidance() -> Text {
