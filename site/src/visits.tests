@@ -12,13 +12,13 @@ with test_tabs
 
 const far = Design { name: "Far Ferns", layout: far_ferns() }
 
-// The link that the list copies, from its path on.
+// The link that the list copies, from its path on, since each test browser has its own host.
 fn copied_link(tab: BrowserTab, name: Str) -> Text {
   tab.click("Gullies")
   tab.click("Copy the link to {name}")
   link = tab.copied() else panic("nothing was copied")
   expect tab.value("Link to {name}") == link and link.starts_with("http")
-  "/#" + (link.cut_text("/#").1 else panic("it has no gully"))
+  "/" + (link.cut_text("://").1?.cut('/').1 else panic("it has no path"))
 }
 
 fn friends_tab() -> BrowserTab {
@@ -130,6 +130,17 @@ test "a link is the same after play and in another browser, and changes with the
   follow(fresh, renamed)
   expect renamed != link
   expect text_of(fresh, "h2") == "Further Ferns" and text_of(fresh, ".score dd") == "0|10|–"
+}
+
+test "a link that was opened with a tracking id is passed on without it" {
+  set_time_limit(120s)
+  sender = open_muted()
+  keep_far_ferns(sender)
+  link = copied_link(sender, "Far Ferns")
+  tab = friends_tab()
+  follow(tab, link.replace("#", "?fbclid=abc&utm_source=chat#"))
+  expect text_of(tab, "h2") == "Far Ferns" and text_of(tab, ".score dd") == "0|10|–"
+  expect copied_link(tab, "Far Ferns") == link
 }
 
 test "the longest link is copied and opened, with its name exactly" {
