@@ -143,6 +143,18 @@ test "a link that was opened with a tracking id is passed on without it" {
   expect copied_link(tab, "Far Ferns") == link
 }
 
+test "however the page was reached, a link is just its address, the # and the gully" {
+  set_time_limit(120s)
+  query = each("", "?", "?a=1&a=2", "?next=/?b=%23c/")
+  link = "#" + Design { name: "Why? #1", layout: nearer_brink() }.to_link()
+  tab = friends_tab()
+
+  // The query comes with the link, or else on a later visit.
+  addresses: List<Text> = each(["/" + query + link], ["/" + link, "/" + query])
+  for address in addresses { follow(tab, address) }
+  expect copied_link(tab, "Why? #1") == "/" + link
+}
+
 test "the longest link is copied and opened, with its name exactly" {
   set_time_limit(120s)
   longest = Design { name: "🦕".repeat(30), layout: roomy_brink() }
