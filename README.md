@@ -122,6 +122,7 @@ been tried in Chromium. It needs Node 22.15 or later to build.
 - After the #, a link has at most 160 characters for a copy of one of the twelve under its own name,
   and at most 300 for any other gully. They're all A to Z in either case, digits, "-", "_" or "=".
   The same gully with the same name always gives the same link.
+- Before the #, a link is the page's address with no query, however the page was reached.
 - The long links that the page used to give still open, though they have no checksum. Copying that
   gully's link gives a short one.
 - "Copy link" scrolls the list to show the link, and "Copied." or "Copy it from here:".

@@ -38,7 +38,10 @@ fn arrive(gully: Gully) {
   game.open(gully)
 }
 
-pub fn link_to(design: Design) -> Text { "{window.origin}{own_address()}#{design.to_link()}" }
+// It leaves out any query, which may hold this visitor's tracking id.
+pub fn link_to(design: Design) -> Text {
+  "{window.origin}{own_address().cut('?').0}#{design.to_link()}"
+}
 
 fn own_address() -> Text { router.url.cut('#').0 }
 
