@@ -128,7 +128,7 @@ been tried in Chromium. It needs Node 22.15 or later to build.
 - "Copy link" scrolls the list to show the link, and "Copied." or "Copy it from here:".
 - No save or link holds a par or a solution. Each page searches for them again, before it plays the
   gully or lists its par. On a desktop that takes under a second for a gully like the twelve, and
-  about eight for 10,000 positions. The page stays responsive meanwhile.
+  about eight for 10,000 positions. The page can be used meanwhile.
 
 These must always hold:
 
@@ -140,6 +140,12 @@ These must always hold:
 - No link that the page gives has more than 300 characters after the #.
 - Copying a link changes nothing that's saved.
 - A best or an attempt belongs to one gully, and never shows on, or changes, another.
+
+## Limits
+
+- A reload during "Checking the gully…" drops the link, which then has to be opened again.
+- A second tap on an arrow in the picture can be ignored, if it comes within half a second.
+- A long list of made gullies can stutter while its pars are found.
 
 ## What's proved
 
