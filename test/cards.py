@@ -32,7 +32,8 @@ def boxes(page, selector):
 
 
 def state_of(page):
-    page.call("Runtime.evaluate", expression="new Promise(requestAnimationFrame)", awaitPromise=True)
+    next_frame = "new Promise(requestAnimationFrame)"
+    page.call("Runtime.evaluate", expression=next_frame, awaitPromise=True)
     return page.evaluate(STATE)
 
 

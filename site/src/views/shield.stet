@@ -2,6 +2,7 @@
 // begins it, which would paint or move the focus. So this covers that spot for a moment.
 const double_click_time = 500ms
 
+// With its time, another press on the very same spot starts the wait again.
 data Spot { x: F64, y: F64, is_wide: Bool, time: F64 }
 
 var spot: Spot? = none
