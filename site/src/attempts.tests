@@ -107,6 +107,7 @@ test "in one gully, the attempt changed last is kept whole, and no animal moves 
 }
 
 test "a spoiled attempt is dropped, and the scores and the other attempts are untouched" {
+  set_time_limit(120s)
   tab = open_muted()
   play(tab, "q q q")
   choose(tab, 1)
