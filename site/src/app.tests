@@ -1,9 +1,9 @@
 import test_tabs { css, open_tab, wait }
-import ./reading { has_boulders, open_gully, open_muted, play, rock_in, text_of, transform_of }
+import ./reading {
+  has_boulders, on_its_back, open_gully, open_muted, play, rock_in, text_of, transform_of,
+}
 
 with test_tabs
-
-const on_its_back = "translate(7.500 3.500) rotate(180.0) scale(1 1)"
 
 test "the first gully shows the animal on its back, and moss by the ferns" {
   tab = open_muted()
@@ -37,9 +37,7 @@ test "an arrow lies in its part's path, and points the way that it goes" {
 }
 
 test "where it can't roll, it leans and says so, and its arrows lean with it" {
-  tab = open_muted()
-  tab.click("Gullies")
-  tab.click(css("li:nth-child(10) button"))
+  tab = open_gully(10)
   play(tab, "w s z q")
   expect text_of(tab, ".commentary").ends_with("so it leans.")
   expect tab.count(css(".footing.over")) == 1

@@ -1,9 +1,10 @@
 import test_tabs { BrowserTab, css, open_tab, wait }
-import ./reading { choose, has_boulders, open_gully, open_muted, play, text_of, transform_of }
+import ./reading {
+  choose, has_boulders, on_its_back, open_gully, open_muted, play, text_of, transform_of,
+}
 
 with test_tabs
 
-const on_its_back = "translate(7.500 3.500) rotate(180.0) scale(1 1)"
 const on_its_tail_end = "translate(8.500 5.500) rotate(270.0) scale(1 1)"
 
 // What the list says of each unfinished attempt, after its gully's name.

@@ -1,7 +1,7 @@
 // The figures here were worked out by hand for the first gully. The animal weighs 28, and lies on a
 // ledge that ends at x = 7.
 import test_tabs { css, open_tab }
-import ./reading { open_muted, play, text_of, transform_of }
+import ./reading { choose, open_muted, play, text_of, transform_of }
 
 with test_tabs
 
@@ -57,8 +57,7 @@ test "the squares and their weights can be shown, and stay on after a reload" {
 test "the close-up turns round when the nearer edge is the left one" {
   tab = open_muted()
   expect transform_of(tab, ".gauge svg > g:first-child") == "scale(1 1)"
-  tab.click("Gullies")
-  tab.click(css("li:nth-child(2) button"))
+  choose(tab, 2)
 
   // The ledge starts at 14. Trunk 180, feet 31, neck 17.5, head 37, tail 24 and club 103.5
   // make 393.

@@ -1,10 +1,8 @@
 import test_tabs { BrowserTab, css, open_tab }
-import ./making { dab, open_draft, start_draft }
+import ./making { dab, easel, open_draft, start_draft }
 import ./reading { choose, has_boulders, open_muted, play, rock_in, text_of, transform_of }
 
 with test_tabs
-
-const easel = css("#easel")
 
 fn drag(tab: BrowserTab, points: [(F64, F64)]) {
   for i, (x, y) in points {

@@ -2,7 +2,7 @@
 import test_tabs { BrowserTab, css, wait }
 import ./reading { open_muted, text_of }
 
-const easel = css("#easel")
+pub const easel = css("#easel")
 
 // `choice` is a card's words, such as "Copy The Brink".
 pub fn start_draft(tab: BrowserTab, choice: Str) {

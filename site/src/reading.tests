@@ -1,6 +1,9 @@
 // Reads things back from the page, for the page tests.
 import test_tabs { BrowserTab, css, open_tab, wait }
 
+// How the animal is drawn at the start of The Brink.
+pub const on_its_back = "translate(7.500 3.500) rotate(180.0) scale(1 1)"
+
 // A test that makes a sound has to move to Chromium, which is slower.
 pub fn open_muted() -> BrowserTab {
   tab = open_tab("/")
@@ -17,8 +20,10 @@ pub fn open_gully(number: Int) -> BrowserTab {
 
 pub fn choose(tab: BrowserTab, number: Int) {
   tab.click("Gullies")
-  tab.click(css("#twelve li:nth-child({number}) button"))
+  tab.click(card_of(number))
 }
+
+pub fn card_of(number: Int) -> Text { css("#twelve li:nth-child({number}) button") }
 
 // Presses each key, and lets the animal come to rest after it.
 pub fn play(tab: BrowserTab, keys: Str) {

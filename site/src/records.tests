@@ -1,6 +1,6 @@
 import test_tabs { css, open_tab, wait }
 import ./controls { Control }
-import ./reading { open_muted, play, text_of, transform_of }
+import ./reading { card_of, choose, open_gully, open_muted, play, text_of, transform_of }
 
 with test_tabs
 
@@ -37,9 +37,7 @@ test "only a better score replaces the best, and it outlasts a reload" {
 
 test "two tabs keep each other's scores" {
   first = open_muted()
-  second = open_muted()
-  second.click("Gullies")
-  second.click(css("li:nth-child(2) button"))
+  second = open_gully(2)
   play(second, "w w x")
   play(first, "q q q")
   play(second, "s")
@@ -52,7 +50,7 @@ test "the list holds the keys while it's open, and picking the same gully loses 
   play(tab, "q")
   tab.click("Gullies")
   play(tab, "q")
-  tab.click(css("li:nth-child(1) button"))
+  tab.click(card_of(1))
   expect text_of(tab, "#wriggles") == "1"
 }
 
@@ -61,8 +59,7 @@ test "another gully can be opened in the middle of a tumble, and its boulder kno
   tab.press("q")
   tab.press("q")
   wait(500ms)
-  tab.click("Gullies")
-  tab.click(css("li:nth-child(3) button"))
+  choose(tab, 3)
   wait(2s)
   expect transform_of(tab, ".dinosaur") == "translate(5.500 4.500) rotate(180.0) scale(1 1)"
   expect transform_of(tab, ".boulder") == "translate(8.500 9.500)"

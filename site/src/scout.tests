@@ -30,9 +30,7 @@ test "hints lead home from a position that isn't on the gully's own solution" {
 }
 
 test "a dead end is announced, until it's undone" {
-  tab = open_muted()
-  tab.click("Gullies")
-  tab.click(css("li:nth-child(4) button"))
+  tab = open_gully(4)
   play(tab, "w z w q q q q z x")
   expect text_of(tab, ".commentary").starts_with("It's stuck!")
   play(tab, "h")

@@ -1,7 +1,7 @@
 // The browser keeps one draft, which all its tabs share.
 import random
 import test_tabs { BrowserTab, css, open_tab }
-import ./making { dab, open_draft, start_draft }
+import ./making { dab, easel, open_draft, start_draft }
 import ./reading { choose, open_muted, rock_in }
 
 with test_tabs
@@ -22,7 +22,7 @@ test "a second tab offers the first's draft, and Undo brings it back from a new 
   second.click("Undo")
   first.reload()
   for tab in [first, second] {
-    expect tab.attribute(css("#easel"), "viewBox") == "-0.4 -0.6 20.8 12.6"
+    expect tab.attribute(easel, "viewBox") == "-0.4 -0.6 20.8 12.6"
     expect rock_in(tab, 20, 12) == [(1, 3), (2, 3), (3, 3)]
   }
 }
@@ -104,7 +104,7 @@ test "whatever two tabs do, the right draft is offered, and no choice loses a dr
     stored = tab.stored(:local, "draft")
     match act {
       :paint => if is_making(tab) { paint_and_name(tab, step) }
-      :undo => if is_making(tab) { tab.press_in(css("#easel"), "u") }
+      :undo => if is_making(tab) { tab.press_in(easel, "u") }
       :leave => choose(tab, 1)
       :reload => {
         tab.reload()
@@ -128,7 +128,7 @@ test "whatever two tabs do, the right draft is offered, and no choice loses a dr
   }
 }
 
-fn is_making(tab: BrowserTab) -> Bool { tab.count(css("#easel")) == 1 }
+fn is_making(tab: BrowserTab) -> Bool { tab.count(easel) == 1 }
 
 fn seen_in(tab: BrowserTab) -> Seen {
   Seen { name: tab.value("Name"), drawing: tab.attribute(css(".rock"), "d") }
