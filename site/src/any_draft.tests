@@ -11,6 +11,7 @@ import ./rules/grid { Cell }
 import ./rules/gully { Gully }
 import ./rules/layout { Layout, Terrain }
 import ./rules/pose { Move }
+import ./rules/staging { expect_sound_boulders }
 import ./rules/wriggle { wriggle }
 
 type Number = Int where 1 <= it <= 12
@@ -95,8 +96,6 @@ test "any sound draft can be played, filmed, checked and sent" (
     outcome = wriggle(rest.scene, move) catch _ { continue }
     expect_sound_film(rest, outcome)
     rest = outcome.rest
-    ground = rest.scene.ground
-    expect Set.of(ground.boulders).size == course.start.scene.ground.boulders.size
-    expect ground.boulders.all(cell => not ground.is_rock(cell) and ground.is_solid(cell.below()))
+    expect_sound_boulders(rest.scene.ground, course.start.scene.ground)
   }
 }

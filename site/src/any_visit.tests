@@ -4,6 +4,7 @@ import random
 import test_tabs { BrowserTab, css, open_tab, wait }
 import ./controls { Control }
 import ./drawing/film { Shot }
+import ./exploring { control_for }
 import ./gullies
 import ./reading { choose, open_muted, text_of, transform_of }
 import ./rules/ferns { is_home }
@@ -96,10 +97,7 @@ fn Visit.is_over(self) -> Bool { is_home(@now().0.scene, gullies.all[@gully].fer
 
 fn Visit.onward(self) -> Control {
   solution = gullies.all[@gully].solution
-  move = solution[@now().1 % solution.size]
-  control =
-    Control.all.first_where(it => it.part == move.part and (it.way else move.way) == move.way)
-  control else panic("no control makes that move")
+  control_for(solution[@now().1 % solution.size])
 }
 
 fn Model.follow(edit self, at: Int, act: Act) {

@@ -1,17 +1,17 @@
 import test_tabs { css }
-import ./controls { Control }
+import ./exploring { every_rest }
 import ./gullies
 import ./reading { open_gully, play, text_of }
 import ./rules/ferns { is_home }
 import ./rules/gully { Gully }
 import ./rules/pose { Part }
 import ./rules/scene { Scene, place }
-import ./rules/search { Position, Search }
-import ./rules/wriggle { Rest, wriggle }
+import ./rules/search { Search }
 
 with test_tabs
 
 test "when it looks home, the caption names the foot that has nothing under it" {
+  set_time_limit(120s)
   tab = open_gully(6)
   play(tab, "w s a s a z x x z z z x")
   expect text_of(tab, ".commentary") == "Nearly home, but the front foot has nothing under it."
@@ -65,24 +65,4 @@ fn feet_to_prop(scene: Scene, gully: Gully) -> List<Part> {
   props = feet.map(leg => animal.tip(leg).below())
   propped = place(ground.with_boulders(ground.boulders + props), animal) else return []
   if is_home(propped, gully.ferns) { feet } else { [] }
-}
-
-// Each rest that a player can reach, with the keys that lead to it.
-fn every_rest(gully: Gully) -> List<(Text, Rest)> {
-  var found: List<(Text, Rest)> = [("", gully.start)]
-  var seen = Set.of([Position(gully.start.scene)])
-  var at = 0
-  while at < found.size {
-    (keys, rest) = copy found[at]
-    at += 1
-    if is_home(rest.scene, gully.ferns) { continue }
-    for control in Control.all {
-      outcome = wriggle(rest.scene, control.move(rest.scene.animal.pose)) catch _ { continue }
-      if seen.add(Position(outcome.rest.scene)) {
-        found.push(("{keys} {control.keys}", outcome.rest))
-      }
-    }
-  }
-
-  found
 }

@@ -4,14 +4,14 @@ import ./drawing/figure { Figure }
 import ./drawing/film { Film, Shot }
 import ./drawing/filming { depth_in_rock, expect_sound_film, hairline, overlap }
 import ./drawing/point { Point }
+import ./exploring { try_every_wriggle }
 import ./rules/ferns { is_home }
 import ./rules/grid { Cell }
 import ./rules/gully { Flaw }
-import ./rules/pose { all_moves }
-import ./rules/search { Position, Search }
-import ./rules/staging { to_back, to_belly }
+import ./rules/search { Search }
+import ./rules/staging { expect_sound_boulders, to_back, to_belly }
 import ./rules/tilt { Tilt }
-import ./rules/wriggle { Outcome, Rest, wriggle }
+import ./rules/wriggle { wriggle }
 import ./words
 
 expect all.map(gully => gully.par()) == [3, 4, 4, 5, 6, 6, 8, 9, 9, 10, 12, 15]
@@ -36,9 +36,7 @@ test "every wriggle ends in a rest that looks right" {
   set_time_limit(120s)
   gully = all[each(0..all.size)]
   try_every_wriggle(gully, (_, outcome) => {
-    ground = outcome.rest.scene.ground
-    expect Set.of(ground.boulders).size == gully.start.scene.ground.boulders.size
-    expect ground.boulders.all(cell => not ground.is_rock(cell) and ground.is_solid(cell.below()))
+    expect_sound_boulders(outcome.rest.scene.ground, gully.start.scene.ground)
     expect outcome.rest.scene.animal.squares.all(square => square.cell.y >= 0)
     if outcome.rest.lean is some(tip) {
       figure = Shot(outcome.rest).figure
@@ -121,18 +119,5 @@ test "a roll in Stepping Stone gets past the corner of a ledge without cutting i
   while not film.is_over(time) {
     expect depth_in_rock(film.shot(time)) < hairline
     time += 1.0
-  }
-}
-
-fn try_every_wriggle(gully: Gully, look: fn(Rest, Outcome)) {
-  var seen = Set.of([Position(gully.start.scene)])
-  var waiting: List<Rest> = [gully.start]
-  while waiting.pop() is some(rest) {
-    if is_home(rest.scene, gully.ferns) { continue }
-    for move in all_moves {
-      outcome = wriggle(rest.scene, move) catch _ { continue }
-      look(rest, outcome)
-      if seen.add(Position(outcome.rest.scene)) { waiting.push(outcome.rest) }
-    }
   }
 }

@@ -1,5 +1,5 @@
 import test_tabs { css, open_tab, wait }
-import ./controls { Control }
+import ./exploring { control_for }
 import ./reading { card_of, choose, open_gully, open_muted, play, text_of, transform_of }
 
 with test_tabs
@@ -36,6 +36,7 @@ test "only a better score replaces the best, and it outlasts a reload" {
 }
 
 test "two tabs keep each other's scores" {
+  set_time_limit(120s)
   first = open_muted()
   second = open_gully(2)
   play(second, "w w x")
@@ -74,12 +75,7 @@ test "every gully's solution works at the keyboard" {
   tab = open_muted()
   tab.set_frame_rate(10)
   for gully in gullies.all {
-    for move in gully.solution {
-      control =
-        Control.all.first_where(it => it.part == move.part and (it.way else move.way) == move.way)
-      play(tab, control?.keys else panic("no control makes that move"))
-    }
-
+    for move in gully.solution { play(tab, control_for(move).keys) }
     tab.press("enter")
   }
 

@@ -5,6 +5,7 @@ import ./grid { Cell, Side }
 import ./ground { Ground }
 import ./pose { Move, Pose }
 import ./scene { Scene, place }
+import ./staging { expect_sound_boulders }
 import ./swing { Refusal }
 import ./tilt { half, whole }
 import ./tipping { Tip }
@@ -31,7 +32,7 @@ test "in any gully, each wriggle is refused for cause, or ends in a tidy rest" (
   for x in 5..ground.width - 5 by 2 {
     animal = Animal(Placement { origin: Cell(x, -6), turns, facing }, Pose {})
     var outcome = settle(place(ground, animal) else panic("the sky is empty"))
-    expect_tidy(outcome)
+    expect_tidy(outcome, ground)
     for move in moves {
       refusal = plain_refusal(outcome.rest.scene, move)
       outcome = wriggle(outcome.rest.scene, move) catch given {
@@ -40,7 +41,7 @@ test "in any gully, each wriggle is refused for cause, or ends in a tidy rest" (
       }
 
       expect refusal is none
-      expect_tidy(outcome)
+      expect_tidy(outcome, ground)
     }
   }
 }
@@ -60,10 +61,8 @@ fn carve(ledges: [Ledge]) -> Ground {
   Ground(rows.map(row => ".....{row}.....").join("\n"))
 }
 
-fn expect_tidy(outcome: Outcome) {
-  ground = outcome.rest.scene.ground
-  expect Set.of(ground.boulders).size == ground.boulders.size
-  expect ground.boulders.all(cell => not ground.is_rock(cell) and ground.is_solid(cell.below()))
+fn expect_tidy(outcome: Outcome, at_start: Ground) {
+  expect_sound_boulders(outcome.rest.scene.ground, at_start)
   for step in outcome.steps {
     if step is :roll(tip, landed) { expect_smooth(tip, landed) }
   }

@@ -1,4 +1,4 @@
-// Sets up scenes for the other tests.
+// Sets up scenes, and checks their boulders, for the other tests.
 import ./animal { Animal, Placement, QuarterTurns }
 import ./grid { Side }
 import ./ground { Ground, cells_marked }
@@ -19,3 +19,9 @@ pub fn stage(
 
 pub fn to_back(part: Part) -> Move { Move { part, way: :to_back } }
 pub fn to_belly(part: Part) -> Move { Move { part, way: :to_belly } }
+
+// There are as many as at the start, each on its own square, out of the rock and held up.
+pub fn expect_sound_boulders(ground: Ground, at_start: Ground) {
+  expect Set.of(ground.boulders).size == ground.boulders.size == at_start.boulders.size
+  expect ground.boulders.all(cell => not ground.is_rock(cell) and ground.is_solid(cell.below()))
+}
