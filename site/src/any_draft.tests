@@ -37,7 +37,7 @@ fn mark_at(layout: Layout, cell: Cell) -> u8 {
   if layout.has(cell) { layout.rows[cell.y][cell.x] } else { '#' }
 }
 
-// Follows the ticket's words, straight from the map.
+// Follows the README's list of verdicts, straight from the map.
 fn plain_problem(layout: Layout) -> Problem? {
   body = layout.animal().squares.map(square => square.cell)
   if body.any(cell => mark_at(layout, cell) != '.') { return Problem.no_room }
@@ -60,7 +60,7 @@ fn plain_problem(layout: Layout) -> Problem? {
 
 type Nudge = Int where -1 <= it <= 1
 
-test "any draft gets the fault that the ticket gives it" (
+test "any draft gets the fault that the README gives it" (
   number: Number,
   dabs: Dabs,
   settles: Bool,

@@ -42,7 +42,7 @@ pub fn keep_as(tab: BrowserTab, name: Str) {
   tab.click("Keep")
 }
 
-// These make and keep the two gullies of the ticket's cases. Their pars are 10 and 2.
+// These draw and keep the two gullies of rules/drafting.tests. Their pars are 10 and 2.
 pub fn keep_far_ferns(tab: BrowserTab) {
   start_draft(tab, "Copy Rolling Stone")
   dab(tab, "Ferns", 15, 9)

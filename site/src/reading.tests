@@ -1,5 +1,5 @@
 // Reads things back from the page, for the page tests.
-import test_tabs { BrowserTab, css, open_tab, wait }
+import test_tabs { BoundingBox, BrowserTab, css, open_tab, wait }
 
 // How the animal is drawn at the start of The Brink.
 pub const on_its_back = "translate(7.500 3.500) rotate(180.0) scale(1 1)"
@@ -62,4 +62,13 @@ fn first_corner(outline: Str) -> (Int, Int) {
 
 pub fn all_stored(tab: BrowserTab) -> List<(Text, Text?)> {
   tab.stored_keys(:local).map(key => (key, tab.stored(:local, key)))
+}
+
+pub fn box_of(tab: BrowserTab, selector: Str) -> BoundingBox { tab.bounding_box(css(selector)) }
+
+pub fn is_within(inner: BoundingBox, outer: BoundingBox) -> Bool {
+  outer.x <= inner.x
+    and inner.x + inner.width <= outer.x + outer.width
+    and outer.y <= inner.y
+    and inner.y + inner.height <= outer.y + outer.height
 }

@@ -12,7 +12,7 @@ pub fn painted(layout: Layout, x: Int, y: Int, terrain: Terrain) -> Layout {
   layout.painted(Cell(x, y), terrain) else panic("that's too many boulders")
 }
 
-// The two gullies that the ticket's cases make. Their pars are 10 and 2.
+// Rolling Stone with its ferns further off has par 10, and The Brink after one wriggle has par 2.
 pub fn far_ferns() -> Layout { Layout { ..copy_of(3), ferns: Cell(15, 9) } }
 pub fn nearer_brink() -> Layout { Layout { ..copy_of(1), pose: Pose { tail: 6 } } }
 
