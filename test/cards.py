@@ -1,12 +1,11 @@
-#!/usr/bin/env python3
+#!/usr/bin/env -S python3 -B
 """Presses the cards of the built site in Chromium, once and then twice, and compares the two.
 
 A page test can't aim a second press at whatever has come to lie under the first.
 """
-import json, sys, tempfile, time
+import json, time
 
-sys.dont_write_bytecode = True
-from chromium import Page
+from chromium import run
 
 GULLIES, STARTS = ["Gullies"], ["Gullies", "Make a gully"]
 CARDS = "dialog li > button"
@@ -132,11 +131,8 @@ def a_held_enter_on_a_card_paints_nothing(page):
     assert states[0] == states[1]
 
 
-with tempfile.TemporaryDirectory(ignore_cleanup_errors=True) as profile:
-    page = Page(profile)
-    try:
-        two_presses_do_what_one_does(page)
-        quick_presses_that_begin_on_the_draft_all_paint(page)
-        a_held_enter_on_a_card_paints_nothing(page)
-    finally:
-        page.close()
+run(
+    two_presses_do_what_one_does,
+    quick_presses_that_begin_on_the_draft_all_paint,
+    a_held_enter_on_a_card_paints_nothing,
+)

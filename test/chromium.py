@@ -1,5 +1,5 @@
 """Opens the built site in Chromium, for the scripts beside this."""
-import functools, http.server, json, os, shutil, subprocess, threading, time
+import functools, http.server, json, os, shutil, subprocess, tempfile, threading, time
 
 
 class QuietHandler(http.server.SimpleHTTPRequestHandler):
@@ -84,3 +84,14 @@ class Page:
     def close(self):
         self.browser.stdin.close()
         self.browser.wait()
+
+
+def run(*checks):
+    """Gives one tab, in a browser with nothing saved, to each check in turn."""
+    with tempfile.TemporaryDirectory(ignore_cleanup_errors=True) as profile:
+        page = Page(profile)
+        try:
+            for check in checks:
+                check(page)
+        finally:
+            page.close()

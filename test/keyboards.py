@@ -1,12 +1,9 @@
-#!/usr/bin/env python3
+#!/usr/bin/env -S python3 -B
 """Plays the built site in Chromium, on keyboards of other layouts.
 
 A page test can't say where on the keyboard a key is, so this sends the browser's own key events.
 """
-import sys, tempfile
-
-sys.dont_write_bytecode = True
-from chromium import Page
+from chromium import run
 
 
 def the_tail_swings_on_a_russian_keyboard_and_a_french_one(page):
@@ -70,12 +67,9 @@ def another_latin_letter_or_a_dead_key_does_nothing_in_the_place_of_q(page):
         assert page.read("#wriggles") == "0", typed
 
 
-with tempfile.TemporaryDirectory(ignore_cleanup_errors=True) as profile:
-    page = Page(profile)
-    try:
-        the_tail_swings_on_a_russian_keyboard_and_a_french_one(page)
-        every_key_does_what_it_does_on_a_us_keyboard(page)
-        a_sign_in_the_place_of_q_swings_the_tail(page)
-        another_latin_letter_or_a_dead_key_does_nothing_in_the_place_of_q(page)
-    finally:
-        page.close()
+run(
+    the_tail_swings_on_a_russian_keyboard_and_a_french_one,
+    every_key_does_what_it_does_on_a_us_keyboard,
+    a_sign_in_the_place_of_q_swings_the_tail,
+    another_latin_letter_or_a_dead_key_does_nothing_in_the_place_of_q,
+)

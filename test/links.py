@@ -1,12 +1,11 @@
-#!/usr/bin/env python3
+#!/usr/bin/env -S python3 -B
 """Copies and opens links in the built site, in Chromium.
 
 A page test can't have the browser refuse to copy, or type half of an emoji.
 """
-import json, re, sys, tempfile
+import json, re
 
-sys.dont_write_bytecode = True
-from chromium import Page
+from chromium import run
 
 SAVED = "JSON.stringify([{...localStorage}, {...sessionStorage}])"
 
@@ -60,10 +59,7 @@ def a_link_that_cannot_be_copied_is_brought_into_view(page):
     assert page.evaluate(SAVED) == before
 
 
-with tempfile.TemporaryDirectory(ignore_cleanup_errors=True) as profile:
-    page = Page(profile)
-    try:
-        any_name_has_a_short_link_that_opens_with_it(page)
-        a_link_that_cannot_be_copied_is_brought_into_view(page)
-    finally:
-        page.close()
+run(
+    any_name_has_a_short_link_that_opens_with_it,
+    a_link_that_cannot_be_copied_is_brought_into_view,
+)

@@ -1,12 +1,11 @@
-#!/usr/bin/env python3
+#!/usr/bin/env -S python3 -B
 """Asks Chromium for its own undo and redo in the maker, in every way and from every kind of place.
 
 A page test has no Edit menu, and can't say where on the keyboard a key is.
 """
-import json, sys, tempfile
+import json
 
-sys.dont_write_bytecode = True
-from chromium import Page
+from chromium import run
 
 NAME = "[aria-label=Name]"
 CTRL, SHIFT = 2, 8
@@ -85,10 +84,7 @@ def in_the_field_each_way_still_works(page):
         assert names_in(page) == (name, name), (way, names_in(page))
 
 
-with tempfile.TemporaryDirectory(ignore_cleanup_errors=True) as profile:
-    page = Page(profile)
-    try:
-        in_the_field_each_way_still_works(page)
-        only_the_field_with_the_focus_is_undone(page)
-    finally:
-        page.close()
+run(
+    in_the_field_each_way_still_works,
+    only_the_field_with_the_focus_is_undone,
+)
