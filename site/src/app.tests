@@ -75,6 +75,16 @@ test "a refused move says why, and isn't counted" {
   expect text_of(tab, "#wriggles") == "0" and tab.is_disabled("Undo")
 }
 
+test "a wriggle that has no room says so, and Ctrl+Z takes back the one before" {
+  set_time_limit(120s)
+  tab = open_gully(2)
+  play(tab, "w w w q q")
+  expect text_of(tab, ".commentary") == "There's no room to move the tail that way."
+  expect text_of(tab, "#wriggles") == "4"
+  tab.press("ctrl+z")
+  expect text_of(tab, "#wriggles") == "3"
+}
+
 test "Undo takes back a wriggle, or a restart" {
   tab = open_muted()
   play(tab, "x q q")

@@ -42,6 +42,37 @@ test "a quick drag paints every square on its way, and is one step of Undo" {
   expect rock_in(tab, 20, 12) == [] and tab.is_disabled("Undo")
 }
 
+test "a drag places just one boulder, but takes the ferns along, as one step of Undo" {
+  set_time_limit(120s)
+  tab = open_draft("Blank, 20 by 12")
+  tab.click("Boulder")
+  drag(tab, [(11.5, 11.5), (14.5, 11.5)])
+  expect has_boulders(tab, ["11.500 11.500"])
+  tab.click("Ferns")
+  drag(tab, [(16.5, 11.5), (13.5, 11.5)])
+  expect transform_of(tab, ".picture .ferns") == "translate(13.500 12.000)"
+  tab.click("Undo")
+  expect transform_of(tab, ".picture .ferns") == "translate(17.500 12.000)"
+  expect has_boulders(tab, ["11.500 11.500"])
+}
+
+fn shows_cursor_on(tab: BrowserTab, x: Int, y: Int) -> Bool {
+  tab.is_visible(css(".cursor")) and transform_of(tab, ".cursor") == "translate({x} {y})"
+}
+
+test "the cursor shows wherever the focus is, and the right button neither moves it nor paints" {
+  set_time_limit(120s)
+  tab = open_draft("Blank, 20 by 12")
+  expect shows_cursor_on(tab, 10, 6)
+  drag(tab, [(1.5, 3.5)])
+  tab.click("Name")
+  expect shows_cursor_on(tab, 1, 3)
+
+  // A page test can aim the right button only at the middle of the picture.
+  tab.right_click(easel)
+  expect shows_cursor_on(tab, 1, 3) and rock_in(tab, 20, 12) == [(1, 3)]
+}
+
 test "the keys alone can draw, pose and undo" {
   tab = open_draft("Blank, 32 by 18")
   expect tab.is_focused(easel)

@@ -21,6 +21,17 @@ test "arriving in the fewest wriggles earns three fronds, and leads to the next 
   expect tab.is_disabled("Undo")
 }
 
+test "after the last gully, the next is the first that's unsolved" {
+  set_time_limit(120s)
+  tab = open_muted()
+  tab.set_frame_rate(10)
+  play(tab, "q q q")
+  choose(tab, 12)
+  play(tab, "q s x s q q a x q w z x q w z")
+  tab.click("Next gully")
+  expect text_of(tab, "h2") == "2. By a Hair"
+}
+
 test "only a better score replaces the best, and it outlasts a reload" {
   tab = open_muted()
   play(tab, "x x x x q q q")

@@ -1,7 +1,7 @@
 import test_tabs { BrowserTab, css, open_tab, wait }
 import ./making {
-  choose_yours, dab, delete_yours, keep_far_ferns, keep_nearer_brink, open_draft, start_draft,
-  verdict_in, yours,
+  choose_yours, dab, delete_yours, keep_as, keep_far_ferns, keep_nearer_brink, open_draft,
+  start_draft, verdict_in, yours,
 }
 import ./reading { choose, open_muted, play, text_of, transform_of }
 import ./rules/drafting { far_ferns, nearer_brink, painted }
@@ -51,6 +51,19 @@ test "a gully is known by what was drawn, and not by its name" {
   dab(tab, "Rock", 18, 0)
   tab.click("Keep")
   expect text_of(tab, ".score dd") == "0|2|–" and yours(tab).size == 2
+}
+
+test "made gullies are listed by name, whatever its case" {
+  set_time_limit(120s)
+  tab = open_muted()
+  for (source, name) in [
+    ("The Brink", "cherry"), ("By a Hair", "Banana"), ("Rolling Stone", "apple"),
+  ] {
+    start_draft(tab, "Copy {source}")
+    keep_as(tab, name)
+  }
+
+  expect yours(tab) == ["apple Par 4", "Banana Par 4", "cherry Par 3"]
 }
 
 test "only a draft with a par and a name can be kept, and typing a name plays no key" {

@@ -1,5 +1,5 @@
-import test_tabs { css }
-import ./making { dab, open_draft, start_draft, verdict_in }
+import test_tabs { css, open_tab, wait }
+import ./making { dab, delete_yours, keep_far_ferns, open_draft, start_draft, verdict_in }
 import ./reading { all_stored, choose, open_muted, play, text_of, transform_of }
 
 with test_tabs
@@ -52,4 +52,50 @@ test "the picture makes room for an animal that climbs out of the top of the map
   expect tab.attribute(css(".picture"), "viewBox") == "-0.4 -0.6 20.8 12.6"
   play(tab, "q q")
   expect tab.attribute(css(".picture"), "viewBox") == "-0.4 -1.6 20.8 13.6"
+}
+
+test "a try goes on when the gully that it was copied from is deleted" {
+  set_time_limit(120s)
+  tab = open_muted()
+  keep_far_ferns(tab)
+  start_draft(tab, "Copy your “Far Ferns”")
+  tab.click("Try it")
+  play(tab, "s")
+  delete_yours(tab, "Far Ferns")
+  expect text_of(tab, "h2") == "Trying your draft" and text_of(tab, "#wriggles") == "1"
+  tab.click("Edit")
+  expect text_of(tab, "h2") == "Making a gully" and verdict_in(tab) == "Par 10"
+}
+
+test "a reload ends a try in the maker, and a refused link ends it in the usual gully" {
+  set_time_limit(120s)
+  tab = open_muted()
+  play(tab, "x")
+  start_draft(tab, "Copy Backflip")
+  tab.click("Try it")
+  play(tab, "w")
+  tab.reload()
+  wait(1s)
+  expect text_of(tab, "h2") == "Making a gully" and verdict_in(tab) == "Par 5"
+  tab.click("Try it")
+  expect text_of(tab, "#wriggles") == "0"
+  play(tab, "w")
+  tab.visit("/#g=")
+  wait(1s)
+  expect text_of(tab, ".toast").starts_with("That link can't be opened.")
+  expect text_of(tab, "h2") == "1. The Brink" and text_of(tab, "#wriggles") == "1"
+  start_draft(tab, "Go on with your draft")
+  expect verdict_in(tab) == "Par 5"
+}
+
+test "after a try, the gully that was being played is opened anew, with another tab's attempt" {
+  set_time_limit(120s)
+  tab = open_draft("Copy Backflip")
+  other = open_tab("/")
+  play(other, "x x")
+  choose(other, 2)
+  tab.click("Try it")
+  expect text_of(tab, ".commentary") == "Try your draft. No score is saved."
+  choose(tab, 1)
+  expect text_of(tab, "#wriggles") == "2" and text_of(open_tab("/"), "h2") == "1. The Brink"
 }
