@@ -68,6 +68,23 @@ test "a tumble is held up only if something would otherwise be drawn in a boulde
   })
 }
 
+// The milliseconds until each film is over, added up for each seed's tumbles.
+const running_times = [389526, 388433, 383984, 398764, 395271, 403213, 390280, 392909]
+
+test "the tumbles down stairs keep their pace" {
+  set_time_limit(300s)
+  seed = each(0..8)
+  var total = 0
+  try_knocks(seed, (before, outcome) => {
+    film = Film(before, outcome)
+    var time = 0
+    while not film.is_over(F64(time)) { time += 1 }
+    total += time
+  })
+
+  expect total == running_times[seed]
+}
+
 fn shows_overlap(film: Film) -> Bool {
   var time = 0.0
   while not film.is_over(time) {
