@@ -5,7 +5,7 @@ import ./figure { Figure }
 import ./glide { Glide }
 import ./passage { tilts_between }
 import ./point { Point }
-import ../rules/boulders { Run }
+import ./trip { Trip, boulder_time_per_square }
 import ../rules/grid { Cell }
 import ../rules/scene { Scene }
 import ../rules/swing { Swing }
@@ -17,7 +17,6 @@ const stage_time = 95.0
 const teeter_time = 170.0
 const fall_time_per_square = 55.0
 const lean_time_per_degree = 8.0
-const boulder_time_per_square = 45.0
 
 // A knocked boulder gets at least this many squares ahead before the roll goes on.
 const head_start = 4
@@ -45,13 +44,13 @@ pub type Noise = grunt | creak | knock | thud
 // A noise, and the places where it raises dust.
 pub data Cue { time: F64, noise: Noise, dust: List<Point> }
 
-pub type Film { keyframes: List<Keyframe>, runs: List<(F64, Run)> = [], cues: List<Cue> = [] }
+pub type Film { keyframes: List<Keyframe>, trips: List<Trip> = [], cues: List<Cue> = [] }
 
 pub fn Film.new(before: Rest, outcome: Outcome) -> Film {
   var film = Film.hasty(before, outcome)
 
   // A longer wait for one boulder puts off all that follows alike, so the later ones stay clear.
-  for index in reverse 0..film.runs.size { film.wait_for_run(index) }
+  for index in reverse 0..film.trips.size { film.put_off_after(index, film.wait_needed_by(index)) }
   film
 }
 
@@ -116,9 +115,10 @@ fn Film.add_roll(edit self, tip: Tip) {
   for count, frame in tip.frames {
     var last = tip.tilt_after(count)
     for run in frame.runs {
-      @runs.push((@length(), run))
+      trip = Trip { start: @length(), run }
+      @trips.push(trip)
       @add_cue(:knock, run.path[..1])
-      pause = boulder_time_per_square * F64(min(run.path.size - 1, head_start))
+      pause = boulder_time_per_square * F64(min(trip.squares(), head_start))
       @add_tilt(pause, tip, last, is_tumbling: true)
     }
 
@@ -147,25 +147,32 @@ fn Film.add_tilt(edit self, duration: F64, tip: Tip, tilt: Tilt, is_tumbling: Bo
 // The rules take a knocked boulder to be at the end of its path at once, and clear that path only
 // of what's there at the blow. So the pause after the blow goes on, a square at a time, until
 // nothing later would meet the boulder. At worst, that's until it has stopped.
-fn Film.wait_for_run(edit self, index: Int) {
-  (start, run) = copy @runs[index]
-  steps = glides_along(run, start)
-  end = steps[steps.size - 1].end
-  others = @animal_between(start, end) + @boulders_after(index, end)
-  next_knock = @runs[index + 1..].first_where(((_, later)) => later.boulder == run.boulder)?.0
+fn Film.wait_needed_by(self, index: Int) -> F64 {
+  (trip, later) = (@trips[index], @trips[index + 1..])
   var wait = 0.0
-  while (next_knock else end) + wait < end
-      or glides_along(run, start - wait).any(step => others.any(other => step.meets(other))) {
-    wait += boulder_time_per_square
+
+  // It has to have stopped before it's knocked again.
+  if later.first_where(it => it.run.boulder == trip.run.boulder) is some(again) {
+    while again.start + wait < trip.end() { wait += boulder_time_per_square }
   }
 
+  // Each boulder that's knocked later rolls, and then lies where it stops.
+  boulders = later.flat_map(it => it.glides() + [it.rest_until(trip.end())])
+  others = @animal_between(trip.start, trip.end()) + boulders
+  while trip.meets(others, wait) { wait += boulder_time_per_square }
+  wait
+}
+
+// Puts off all that follows the blow that starts this trip.
+fn Film.put_off_after(edit self, index: Int, wait: F64) {
+  blow = @trips[index].start
   for edit keyframe in @keyframes {
-    if keyframe.time > start { keyframe.time += wait }
+    if keyframe.time > blow { keyframe.time += wait }
   }
 
-  for edit later in @runs[index + 1..] { later.0 += wait }
+  for edit later in @trips[index + 1..] { later.start += wait }
   for edit cue in @cues {
-    if cue.time > start { cue.time += wait }
+    if cue.time > blow { cue.time += wait }
   }
 }
 
@@ -188,27 +195,9 @@ fn Film.animal_between(self, start: F64, end: F64) -> List<Glide> {
   glides
 }
 
-// Each boulder that's knocked after this run rolls, and then lies where it stops.
-fn Film.boulders_after(self, index: Int, end: F64) -> List<Glide> {
-  @runs[index + 1..].flat_map(((start, run)) => {
-    steps = glides_along(run, start)
-    steps + [Glide { start: steps[steps.size - 1].end, end, middles: [Point.middle_of(run.end())] }]
-  })
-}
-
-fn glides_along(run: Run, start: F64) -> List<Glide> {
-  List.filled_by(run.path.size - 1, i => Glide {
-    start: start + boulder_time_per_square * F64(i),
-    end: start + boulder_time_per_square * F64(i + 1),
-    middles: [Point.middle_of(run.path[i])],
-    shift: Point.at(run.path[i + 1]) - Point.at(run.path[i]),
-  })
-}
-
 // A boulder may still be rolling when the animal has stopped.
 pub fn Film.is_over(self, time: F64) -> Bool {
-  time >= @length()
-    and @runs.all(((start, run)) => time >= start + boulder_time_per_square * F64(run.path.size))
+  time >= @length() and @trips.all(trip => trip.is_over(time))
 }
 
 pub fn Film.cues_between(self, from: F64, to: F64) -> List<Cue> {
@@ -230,17 +219,9 @@ pub fn Film.shot(self, time: F64) -> Shot {
 
 fn Film.boulders_at(self, time: F64) -> List<Point> {
   var boulders = @keyframes[0].scene.ground.boulders.map(cell => Point.middle_of(cell))
-  for (start, run) in @runs {
-    if time > start {
-      boulders[run.boulder] = along(run, (time - start) / boulder_time_per_square)
-    }
+  for trip in @trips {
+    if time > trip.start { boulders[trip.run.boulder] = trip.middle_at(time) }
   }
 
   boulders
-}
-
-fn along(run: Run, squares: F64) -> Point {
-  passed = squares.floor().to_int_clamped(0, run.path.size - 2)
-  share = min(squares - F64(passed), 1.0)
-  Point.middle_of(run.path[passed]).toward(Point.middle_of(run.path[passed + 1]), share)
 }
