@@ -8,11 +8,5 @@
 .site rect { fill: #f0f8dce0; stroke: var(--fern); stroke-width: 0.06; }
 .site text { fill: var(--ink); font-size: 15px; font-weight: 700; text-anchor: middle; dominant-baseline: central; }
 
-.cursor { display: none; fill: none; stroke: var(--steady); stroke-width: 0.1; }
+.cursor { fill: none; stroke: var(--steady); stroke-width: 0.1; }
 .cursor .border { stroke: #fffaf0; stroke-width: 0.2; }
-#easel:focus-visible .at-fault { fill: #ff223355; stroke: var(--overbalanced); stroke-width: 0.08; }
-
-.site rect { fill: #f0f8dce0; stroke: var(--fern); stroke-width: 0.06; }
-.site text { fill: var(--ink); font-size: 15px; font-weight: 700; text-anchor: middle; dominant-baseline: central; }
-
-.cursor { display: inline; }
