@@ -18,7 +18,7 @@ test "each gully's advice is true of its solution" {
 
 // What each piece of advice promises. It's found by its words, so new advice needs a new arm.
 fn is_true_of(advice: Str, gully: Gully, outcomes: [Outcome]) -> Bool {
-  (start, end) = (gully.start.scene, outcomes[outcomes.size - 1].rest.scene)
+  (start, end) = (gully.course.start.scene, outcomes[outcomes.size - 1].rest.scene)
   steps = outcomes.flat_map(outcome => outcome.steps)
   rolls = outcomes.map(outcome => outcome.steps.count(step => step is :roll(_, _)))
   first_roll = rolls.find_where(count => count > 0) else return false
@@ -35,7 +35,7 @@ fn is_true_of(advice: Str, gully: Gully, outcomes: [Outcome]) -> Bool {
       steps.any(step => step is :swing(swung) and origin(swung.to) != origin(swung.from))
     "Half a turn won't get it there. Go round again." => rolls.sum() >= 6
     "The ferns are a long way down. Knock the boulder ahead, and land astride it." =>
-      gully.ferns.y - origin(start).y > 10 and is_knocked and is_astride_a_boulder(end)
+      gully.course.ferns.y - origin(start).y > 10 and is_knocked and is_astride_a_boulder(end)
     "There isn't much height to spend here. It never rolls uphill, but it can jack itself up." =>
       steps.any(step => step is :swing(swung) and origin(swung.to).y < origin(swung.from).y)
     "Each ledge decides how it meets the next." => rolls.count(count => count > 0) > 2
@@ -64,7 +64,7 @@ fn is_astride_a_boulder(scene: Scene) -> Bool {
 fn replay(gully: Gully) -> List<Outcome> {
   var outcomes = List<Outcome>()
   for move in gully.solution {
-    outcomes.push(wriggle(outcomes.last()?.rest.scene else gully.start.scene, move))
+    outcomes.push(wriggle(outcomes.last()?.rest.scene else gully.course.start.scene, move))
   }
 
   outcomes

@@ -90,10 +90,10 @@ fn take_act(tab: BrowserTab, visit: Visit, act: Act) {
   }
 }
 
-fn afresh(gully: Int) -> Trail { [(gullies.all[gully].start, 0)] }
+fn afresh(gully: Int) -> Trail { [(gullies.all[gully].course.start, 0)] }
 
 fn Visit.now(self) -> (Rest, Int) { @trail[@trail.size - 1] }
-fn Visit.is_over(self) -> Bool { is_home(@now().0.scene, gullies.all[@gully].ferns) }
+fn Visit.is_over(self) -> Bool { is_home(@now().0.scene, gullies.all[@gully].course.ferns) }
 
 fn Visit.onward(self) -> Control {
   solution = gullies.all[@gully].solution

@@ -15,7 +15,7 @@ var unsaved = Map<Text, Text>()
 pub var opening = kept(records.first_shown)
 
 pub fn keep(gully: Gully, attempt: Attempt) {
-  require attempt.course == gully.course()
+  require attempt.course == gully.course
   claim before Storage.set(_, written, _) { written == prefix + gully.key() }
 
   (key, text) = (prefix + gully.key(), attempt.to_keep())
@@ -24,7 +24,7 @@ pub fn keep(gully: Gully, attempt: Attempt) {
   } else {
     // An earlier state mustn't come back in place of this one.
     _ = Storage.set(:local, key, none)
-    if gully.layout is not none and not @unsaved.has(key) {
+    if gully.is_made() and not @unsaved.has(key) {
       toasts.show(words.cant_save_attempt, kind: :warning)
     }
 
@@ -44,6 +44,6 @@ pub fn kept(gully: Gully) -> Attempt {
   claim Storage.set never called
 
   key = prefix + gully.key()
-  text = Storage.get(:local, key) else (@unsaved.get(key) else return Attempt(gully.course()))
-  bring_back(gully.course(), text)
+  text = Storage.get(:local, key) else (@unsaved.get(key) else return Attempt(gully.course))
+  bring_back(gully.course, text)
 }

@@ -20,13 +20,13 @@ pub fn every_rest(gully: Gully) -> List<(Text, Rest)> {
 pub fn try_every_wriggle(gully: Gully, look: fn(Rest, Outcome)) { _ = walk(gully, look) }
 
 fn walk(gully: Gully, look: fn(Rest, Outcome)) -> List<(Text, Rest)> {
-  var found: List<(Text, Rest)> = [("", gully.start)]
-  var seen = Set.of([Position(gully.start.scene)])
+  var found: List<(Text, Rest)> = [("", gully.course.start)]
+  var seen = Set.of([Position(gully.course.start.scene)])
   var at = 0
   while at < found.size {
     (keys, rest) = copy found[at]
     at += 1
-    if is_home(rest.scene, gully.ferns) { continue }
+    if is_home(rest.scene, gully.course.ferns) { continue }
     for move in all_moves {
       outcome = wriggle(rest.scene, move) catch _ { continue }
       look(rest, outcome)

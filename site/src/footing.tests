@@ -35,7 +35,7 @@ test "wherever boulders under its feet would make it home, the caption names tho
     if feet.is_empty() { continue }
 
     // The page is slow to play, so of the leans that are alike, it's taken to just the nearest.
-    is_stuck = Search(rest.scene, gully.ferns).finish() == :dead_end
+    is_stuck = Search(rest.scene, gully.course.ferns).finish() == :dead_end
     is_leaning = rest.lean is not none
     if is_leaning and not tried.add((feet, is_stuck)) { continue }
     tab = open_gully(index + 1)
@@ -64,5 +64,5 @@ fn feet_to_prop(scene: Scene, gully: Gully) -> List<Part> {
   feet = [Part.hind_leg, :front_leg].filter(leg => not ground.is_solid(animal.tip(leg).below()))
   props = feet.map(leg => animal.tip(leg).below())
   propped = place(ground.with_boulders(ground.boulders + props), animal) else return []
-  if is_home(propped, gully.ferns) { feet } else { [] }
+  if is_home(propped, gully.course.ferns) { feet } else { [] }
 }

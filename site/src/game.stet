@@ -79,7 +79,7 @@ task celebrate {
 
 // It may have been deleted in this tab or in another.
 task leave_a_deleted_gully {
-  run while @gully.layout is not none and shelf.find(@gully.key()) is none and not @is_trying
+  run while @gully.is_made() and shelf.find(@gully.key()) is none and not @is_trying
 
   open(gullies.all[0])
 }

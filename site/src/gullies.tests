@@ -28,7 +28,8 @@ test "a gully can't be made with a solution that goes on after it's home" {
 
 test "no gully can be solved in fewer wriggles than its solution takes" {
   gully = all[each(0..all.size)]
-  :route(shortest) = Search(gully.start.scene, gully.ferns).finish() else panic("there's no route")
+  :route(shortest) =
+    Search(gully.course.start.scene, gully.course.ferns).finish() else panic("there's no route")
   expect shortest.size == gully.par()
 }
 
@@ -36,13 +37,13 @@ test "every wriggle ends in a rest that looks right" {
   set_time_limit(120s)
   gully = all[each(0..all.size)]
   try_every_wriggle(gully, (_, outcome) => {
-    expect_sound_boulders(outcome.rest.scene.ground, gully.start.scene.ground)
+    expect_sound_boulders(outcome.rest.scene.ground, gully.course.start.scene.ground)
     expect outcome.rest.scene.animal.squares.all(square => square.cell.y >= 0)
     if outcome.rest.lean is some(tip) {
       figure = Shot(outcome.rest).figure
       beyond = figure.locate(figure.center).x - F64(tip.edge.corner.x)
       expect beyond * F64(tip.edge.side.sign) > 0.0
-      expect not is_home(outcome.rest.scene, gully.ferns)
+      expect not is_home(outcome.rest.scene, gully.course.ferns)
     }
   })
 }
@@ -109,7 +110,7 @@ test "the twelve's wriggles keep their pace" {
 }
 
 test "a roll in Stepping Stone gets past the corner of a ledge without cutting into it" {
-  var rest = all[6].start
+  var rest = all[6].course.start
   for move in [to_back(:tail), to_belly(:neck), to_belly(:neck), to_back(:neck)] {
     rest = wriggle(rest.scene, move).rest
   }

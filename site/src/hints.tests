@@ -11,8 +11,9 @@ test "from every position that can be reached, a hint is a shortest way, and a d
   set_time_limit(600s)
   gully = gullies.all[each(0..gullies.all.size)]
   for spot in chart(gully) {
-    match Search(spot.scene, gully.ferns).finish() {
-      :route(moves) => expect spot.distance == moves.size and solves(spot.scene, gully.ferns, moves)
+    match Search(spot.scene, gully.course.ferns).finish() {
+      :route(moves) =>
+        expect spot.distance == moves.size and solves(spot.scene, gully.course.ferns, moves)
       :dead_end => expect spot.distance is none
     }
   }
@@ -28,10 +29,10 @@ test "the chart reaches dead ends, and positions that are further from home than
 data Spot { scene: Scene, exits: List<Int> = [], distance: Int? = none }
 
 fn chart(gully: Gully) -> List<Spot> {
-  var spots: List<Spot> = [Spot { scene: gully.start.scene }]
+  var spots: List<Spot> = [Spot { scene: gully.course.start.scene }]
   var at = 0
   while at < spots.size {
-    if is_home(spots[at].scene, gully.ferns) {
+    if is_home(spots[at].scene, gully.course.ferns) {
       spots[at].distance = 0
     } else {
       add_exits(edit spots, at)

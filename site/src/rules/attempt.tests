@@ -1,7 +1,7 @@
 import ../gullies
 import ./staging { to_back, to_belly }
 
-const brink = gullies.all[0].course()
+const brink = gullies.all[0].course
 const tail = Deed.wriggle(to_back(:tail))
 
 // What comes back in The Brink, if these deeds were saved.

@@ -6,7 +6,7 @@ import ./layout { Layout, Terrain }
 import ./pose { Pose }
 
 // The first gully is number 1.
-pub fn copy_of(number: Int) -> Layout { Layout.of(gullies.all[number - 1].course()) }
+pub fn copy_of(number: Int) -> Layout { Layout.of(gullies.all[number - 1].course) }
 
 pub fn painted(layout: Layout, x: Int, y: Int, terrain: Terrain) -> Layout {
   layout.painted(Cell(x, y), terrain) else panic("that's too many boulders")

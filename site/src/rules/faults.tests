@@ -8,7 +8,7 @@ fn fault_in(layout: Layout) -> (Problem, List<Cell>)? {
 
 test "a copy of any of the twelve has no fault, and starts just as that does" {
   number = each(1..=12)
-  expect course_of(copy_of(number)) == gullies.all[number - 1].course()
+  expect course_of(copy_of(number)) == gullies.all[number - 1].course
 }
 
 test "the first fault is given, with its squares" {

@@ -4,12 +4,12 @@ import ./course { Course }
 import ./design { Name }
 import ./faults { is_course_of }
 import ./ferns { is_never_home_early, is_shortest_way, leads_home, solves }
-import ./grid { Cell, Side }
+import ./grid { Side }
 import ./ground { Ground, cells_marked }
 import ./layout { Layout }
 import ./pose { Move, Part, Pose }
 import ./scene { place }
-import ./wriggle { Rest, settle }
+import ./wriggle { settle }
 
 // A gully as it's written down. In the map, # is rock, o is a boulder, F is the ferns and @ is the
 // animal's origin. In the solution, each move is a part's initial, and then + to swing it toward
@@ -19,22 +19,20 @@ pub data Plan { name: Text, advice: Text, map: Text, facing: Side, pose: Pose, s
 pub type Gully {
   pub readonly name: Text,
   pub readonly advice: Text,
-  pub readonly start: Rest,
-  pub readonly ferns: Cell,
+  pub readonly course: Course,
   pub readonly solution: List<Move>,
   pub readonly layout: Layout? = none,  // Only one that a player made has this.
 }
   // Each gully comes with a solution that has been replayed under the same rules.
-  claim solves(@start.scene, @ferns, @solution)
-  claim leads_home(@solution, @start.scene, @ferns)
+  claim solves(@course.start.scene, @course.ferns, @solution)
+  claim leads_home(@solution, @course.start.scene, @course.ferns)
   // A player could finish it, since it first gets home on its last move.
-  claim is_never_home_early(@solution, @start.scene, @ferns)
+  claim is_never_home_early(@solution, @course.start.scene, @course.ferns)
   // It starts on its back, and level.
-  claim @start.scene.animal.placement.turns == 2 and @start.lean is none
+  claim @course.start.scene.animal.placement.turns == 2 and @course.start.lean is none
   // A made gully is the one that was drawn, and has no shorter solution than its par.
   claim if @layout is some(drawn) {
-    is_course_of(Course { start: @start, ferns: @ferns }, drawn)
-      and is_shortest_way(@solution, @start.scene, @ferns)
+    is_course_of(@course, drawn) and is_shortest_way(@solution, @course.start.scene, @course.ferns)
   }
 
 pub type Flaw = no_room | restless | unsolved
@@ -45,26 +43,30 @@ pub fn Gully.new(plan: Plan) -> Gully fails Flaw {
   settled = settle(scene)
   if not settled.steps.is_empty() or settled.rest.lean is not none { fail Flaw.restless }
 
-  goal = cells_marked(plan.map, 'F')[0]
+  course = Course { start: settled.rest, ferns: cells_marked(plan.map, 'F')[0] }
   solution = read_moves(plan.solution)
-  if not solves(settled.rest.scene, goal, solution) { fail Flaw.unsolved }
-  Gully { name: plan.name, advice: plan.advice, start: settled.rest, ferns: goal, solution }
+  if not solves(course.start.scene, course.ferns, solution) { fail Flaw.unsolved }
+  Gully { name: plan.name, advice: plan.advice, course, solution }
 }
 
 pub fn Gully.made(name: Name, solved: Solved) -> Gully {
   claim result.name == name and result.layout == solved.layout
 
-  (start, goal) = (solved.course.start, solved.course.ferns)
-  if not solves(start.scene, goal, solved.solution) { panic("a shortest way doesn't replay") }
+  (course, solution) = (solved.course, solved.solution)
+  if not solves(course.start.scene, course.ferns, solution) {
+    panic("a shortest way doesn't replay")
+  }
+
   advice = "Get it on its feet by the ferns."
-  Gully { name, advice, start, ferns: goal, solution: solved.solution, layout: solved.layout }
+  Gully { name, advice, course, solution, layout: solved.layout }
 }
+
+pub fn Gully.is_made(self) -> Bool { @layout is not none }
 
 // What its best and its attempt are saved under. A made gully's name has no part in that.
 pub fn Gully.key(self) -> Text { @layout?.key() else @name }
 
 pub fn Gully.par(self) -> Int { @solution.size }
-pub fn Gully.course(self) -> Course { Course { start: @start, ferns: @ferns } }
 
 fn read_moves(text: Str) -> List<Move> {
   text.words().list().map(word => {

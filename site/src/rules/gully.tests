@@ -1,3 +1,4 @@
+import ./grid { Cell }
 import ./search { Finding, Search }
 import ./staging { stage }
 
@@ -27,7 +28,7 @@ expect Gully(Plan { ..step_down, pose: Pose {} }) fails Flaw.restless
 
 test "a search finds the shortest way" {
   gully = Gully(step_down)
-  expect Search(gully.start.scene, gully.ferns).finish() == :route(gully.solution)
+  expect Search(gully.course.start.scene, gully.course.ferns).finish() == :route(gully.solution)
 }
 
 test "a search finds that there's no getting up from level ground" {
@@ -37,7 +38,7 @@ test "a search finds that there's no getting up from level ground" {
 
 test "a search that has found a way keeps giving it, and never goes on to a dead end" {
   gully = Gully(step_down)
-  var search = Search(gully.start.scene, gully.ferns)
+  var search = Search(gully.course.start.scene, gully.course.ferns)
   while search.advance() is none {}
   for _ in 0..500 { expect search.advance() == Finding.route(gully.solution) }
 }

@@ -6,13 +6,13 @@ const blank = Layout.blank(20, 12)
 
 test "a copy of a gully has its rock, boulders, ferns and animal" {
   gully = gullies.all[each(0..gullies.all.size)]
-  layout = Layout.of(gully.course())
-  expect layout.ground() == gully.start.scene.ground and layout.ferns == gully.ferns
-  expect layout.animal() == gully.start.scene.animal
+  layout = Layout.of(gully.course)
+  expect layout.ground() == gully.course.start.scene.ground and layout.ferns == gully.course.ferns
+  expect layout.animal() == gully.course.start.scene.animal
 }
 
 test "a draft can have just the sizes of the twelve and of the blanks" {
-  grounds = gullies.all.map(gully => gully.start.scene.ground)
+  grounds = gullies.all.map(gully => gully.course.start.scene.ground)
   expect Set.of(sizes) == Set.of(grounds.map(it => (it.width, it.height)) + blank_sizes)
 }
 

@@ -28,7 +28,7 @@ pub view Chooser(on.close, on.make) {
       for index, gully in gullies.all key index {
         <li>
           <Card
-            layout={Layout.of(gully.course())}
+            layout={Layout.of(gully.course)}
             aria-current={index == game.gully_index}
             autofocus={index == game.gully_index}
             on.click={

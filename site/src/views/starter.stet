@@ -47,7 +47,7 @@ pub view Starter(on.close) {
         </li>
       }
       for gully in gullies.all key gully.name {
-        layout = Layout.of(gully.course())
+        layout = Layout.of(gully.course)
         <li>
           <Card layout={layout} on.click={start(layout, gully.name)}>"Copy {gully.name}"</Card>
         </li>
