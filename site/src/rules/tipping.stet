@@ -23,9 +23,9 @@ pub type Tip {
   claim keeps_boulders(@frames, @scene, @edge)
   claim is_gradual(@frames, @edge)
 
-pub type Verdict = holds | rolls(tip: Tip, landed: Scene) | leans(tip: Tip)
+pub type Reaction = holds | rolls(tip: Tip, landed: Scene) | leans(tip: Tip)
 
-pub fn weigh(scene: Scene) -> Verdict {
+pub fn weigh(scene: Scene) -> Reaction {
   claim (result is :holds) == not (is_overbalanced(scene, :left) or is_overbalanced(scene, :right))
   claim if result is :rolls(tip, _) | :leans(tip) { tip.scene == scene }
   claim if result is :rolls(_, after) {
