@@ -5,6 +5,12 @@ import ./pose { Move, Part, Pose }
 pub const club_weight = 9
 pub const head_weight = 2
 
+// Where the claims find these among an animal's squares.
+const club_index = 15
+const head_index = 16
+pub const hind_foot_index = 17
+pub const front_foot_index = 18
+
 pub data Square { cell: Cell, weight: Int = 1 }
 
 // Clockwise, so it's upright at 0 and on its back at 2.
@@ -56,10 +62,10 @@ pub type Animal {
   // The squares that the rules weigh are those of the pose and placement that the page draws.
   claim every i, square in @squares { @placement.puts(own_square(@pose, i).cell, square.cell) }
   // The club weighs 9, the head 2 and each of the others 1.
-  claim @placement.puts(@pose.tip(:tail), @squares[15].cell)
-  claim @placement.puts(@pose.tip(:neck), @squares[16].cell)
+  claim @placement.puts(@pose.tip(:tail), @squares[club_index].cell)
+  claim @placement.puts(@pose.tip(:neck), @squares[head_index].cell)
   claim every i, square in @squares {
-    square.weight == if i == 15 { 9 } else if i == 16 { 2 } else { 1 }
+    square.weight == if i == club_index { 9 } else if i == head_index { 2 } else { 1 }
   }
 
 pub fn Animal.new(placement: Placement, pose: Pose) -> Animal {

@@ -1,5 +1,5 @@
 // What counts as winning.
-import ./animal { Animal }
+import ./animal { Animal, front_foot_index, hind_foot_index }
 import ./grid { Cell }
 import ./pose { Move, Part }
 import ./scene { Scene }
@@ -54,7 +54,8 @@ pub fn near_feet(scene: Scene) -> List<Cell> {
 // The legs whose feet have nothing under them, if that's all that keeps it from being home.
 pub fn missing_footing(scene: Scene, ferns: Cell) -> List<Part> {
   claim every part: Part {
-    foot = scene.animal.squares[if part == :hind_leg { 17 } else { 18 }].cell
+    (hind, front) = feet_of(scene.animal)
+    foot = if part == :hind_leg { hind } else { front }
     result.has(part)
       == ((part == :hind_leg or part == :front_leg)
         and is_poised_by(scene.animal, ferns)
@@ -110,7 +111,7 @@ pub spec fn replayed(start: Scene, moves: [Move]) -> Scene? {
 
 // It's poised by the ferns, with something under each foot.
 pub spec fn stands_by(scene: Scene, ferns: Cell) -> Bool {
-  (hind, front) = (scene.animal.squares[17].cell, scene.animal.squares[18].cell)
+  (hind, front) = feet_of(scene.animal)
   is_poised_by(scene.animal, ferns)
     and scene.ground.is_solid(hind.below())
     and scene.ground.is_solid(front.below())
@@ -118,12 +119,16 @@ pub spec fn stands_by(scene: Scene, ferns: Cell) -> Bool {
 
 // It's upright on two straight legs, and one foot is level with the ferns and within two squares.
 spec fn is_poised_by(animal: Animal, ferns: Cell) -> Bool {
-  (hind, front) = (animal.squares[17].cell, animal.squares[18].cell)
+  (hind, front) = feet_of(animal)
   animal.placement.turns == 0
     and animal.pose.hind_leg == 2
     and animal.pose.front_leg == 2
     and hind.y == ferns.y
     and (-2 <= hind.x - ferns.x <= 2 or -2 <= front.x - ferns.x <= 2)
+}
+
+spec fn feet_of(animal: Animal) -> (Cell, Cell) {
+  (animal.squares[hind_foot_index].cell, animal.squares[front_foot_index].cell)
 }
 
 proof fn a_refusal_is_final(start: Scene, moves: [Move], count: Int) {
