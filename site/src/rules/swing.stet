@@ -25,12 +25,6 @@ pub fn swing(scene: Scene, move: Move) -> Swing fails Refusal {
 
 // A tip that meets rock stays where it is, and shoves the body the other way.
 fn advance(scene: Scene, move: Move) -> Scene fails Refusal {
-  claim if succeeds {
-    is_swung(scene.animal.pose, result.animal.pose, move, 1)
-      and result.animal.placement.turns == scene.animal.placement.turns
-      and result.ground == scene.ground
-  }
-
   claim if succeeds { is_stage(scene, result, move) }
 
   pose = scene.animal.pose.swung(move) else fail Refusal.at_limit

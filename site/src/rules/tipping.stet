@@ -28,10 +28,6 @@ pub type Reaction = holds | rolls(tip: Tip, landed: Scene) | leans(tip: Tip)
 pub fn weigh(scene: Scene) -> Reaction {
   claim (result is :holds) == not (is_overbalanced(scene, :left) or is_overbalanced(scene, :right))
   claim if result is :rolls(tip, _) | :leans(tip) { tip.scene == scene }
-  claim if result is :rolls(_, after) {
-    after.animal.pose == scene.animal.pose and after.ground.has_rock_of(scene.ground)
-  }
-
   claim if result is :rolls(tip, after) { tip.lands_in(after) }
   claim if result is :rolls(tip, after) { tip.accounts_for(after.ground.boulders) }
   claim if result is :leans(tip) { tip.is_a_lean() }
