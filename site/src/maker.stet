@@ -1,9 +1,8 @@
-// The state of the maker: the draft, its Undo and the tool in hand.
-import json { Json }
-import storage
+// The state of the maker: the tool in hand, the changes that it makes to the draft, and their Undo.
 import extra/undo
 import widgets/shortcuts { Keys }
 import ./controls { Control }
+import ./drafts { Draft, Whose }
 import ./game
 import ./rules/grid { Cell, line_between }
 import ./rules/layout { Layout }
@@ -18,26 +17,15 @@ pub table Tool | label: Str | keys: Keys {
   pan          | "Pan"      | "6"
 }
 
-pub data Draft { name: Text, layout: Layout }
-pub Draft is Json { is_saved = true }
-
 // All that one pointer does while it's down is one step of Undo.
 data Stroke { pointer: Int, last: Cell, before: Layout }
 
-const draft_key = "draft"
 const open_key = "is-making"
-
-var draft = saved_draft()
-
-// What the browser has now, and what it had when this tab last took that up or saved its own.
-var in_browser = saved_draft()
-var last_shared = saved_draft()
 
 var history = undo.History<Layout>.new(max_steps: Size.max_items())
 var stroke: Stroke? = none
 
-pub var is_open = saved_draft() is not none and Storage.get(:session, open_key) is not none
-pub var is_saved = true
+pub var is_open = drafts.own is not none and Storage.get(:session, open_key) is not none
 pub var tool = Tool.rock
 
 // The square that the keyboard is at.
@@ -46,31 +34,13 @@ pub var cursor = Cell(0, 0)
 // Why the latest change was refused, if it was.
 pub var excuse: Text? = none
 
-live other_tabs = storage.watch(draft_key, on.outside_change: @in_browser = saved_draft())
-
-// A draft that another tab has saved since.
-pub live from_elsewhere = if @in_browser == @last_shared { none } else { @in_browser }
-
-// The draft to go on with. One that couldn't be saved comes first, since no other tab has it.
-pub live offered = if @is_saved and @from_elsewhere is not none { @from_elsewhere } else { @draft }
-
-pub live layout = @draft?.layout else Layout.blank(20, 12)
-pub live name = @draft?.name else ""
+pub live layout = drafts.own?.layout else Layout.blank(20, 12)
+pub live name = drafts.own?.name else ""
 pub live can_undo = @history.can_undo()
-
-fn saved_draft() -> Draft? { json.try_decode<Draft>(try Storage.get(:local, draft_key)) }
 
 fn save(take next: Draft) {
   @excuse = none
-  if @draft == next { return }
-  @is_saved = Storage.set(:local, draft_key, json.encode(next))
-  if @is_saved { note_shared(next) }
-  @draft = next
-}
-
-fn note_shared(shared: Draft) {
-  @in_browser = shared
-  @last_shared = shared
+  drafts.save(next)
 }
 
 fn draw(take next: Layout) { save(Draft { name: @name, layout: next }) }
@@ -83,35 +53,33 @@ fn change(take next: Layout) {
 
 fn make_way_for(next: Layout) {
   end_stroke()
-  if @draft is not none and next != @layout { @history.record(@layout) }
+  if drafts.own is not none and next != @layout { @history.record(@layout) }
 }
 
 // Takes up any draft that another tab has saved, as one step of Undo.
-pub fn catch_up() {
-  // A page that was asleep may not have heard of it.
-  @in_browser = saved_draft()
-  latest = copy @from_elsewhere else return
-  make_way_for(latest.layout)
-  note_shared(latest)
-  @draft = latest
-  @is_saved = true
+fn catch_up() {
+  newer = drafts.find_newer() else return
+  make_way_for(newer.layout)
+  drafts.take_up(newer)
   @excuse = none
 }
 
-// If this tab's draft couldn't be saved, it stays, and Undo brings back the other tab's.
-pub fn go_on() {
-  unsaved = if @is_saved { none } else { copy @draft }
+fn replace_with(next: Draft) {
+  change(next.layout)
+  rename(next.name)
+}
+
+// Of two drafts that are offered, Undo brings back the one that wasn't chosen.
+pub fn go_on(whose: Whose) {
+  unsaved = copy drafts.unsaved
   catch_up()
-  own = unsaved else return
-  change(own.layout)
-  rename(own.name)
+  if whose == :yours and unsaved is some(own) { replace_with(own) }
 }
 
 // Undo brings back the draft that was saved last, and then this tab's, if that's another.
-pub fn start(first: Layout, title: Str) {
+pub fn start(first: Draft) {
   catch_up()
-  change(first)
-  rename(title)
+  replace_with(first)
   @tool = :rock
 }
 

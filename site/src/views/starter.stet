@@ -1,15 +1,16 @@
 // The choice of what a draft starts as.
 import ./cards { Card, Cards }
 import ./popup { Popup }
+import ../drafts { Draft, Offer, Whose }
 import ../gullies
-import ../maker { Draft }
+import ../maker
 import ../rules/layout { Layout, blank_sizes }
 import ../shelf
 import ../visits
 
 pub view Starter(on.close) {
   fn start(layout: Layout, name: Str) {
-    maker.start(layout, name)
+    maker.start(Draft { name, layout })
     enter()
   }
 
@@ -20,22 +21,11 @@ pub view Starter(on.close) {
 
   <Popup title="Make a gully" on.close={on.close()}>
     <Cards>
-      if maker.offered is some(draft) {
-        <Offer
-          draft={draft}
-          words="Go on with your draft"
+      for offer in drafts.offers key offer.whose {
+        <OfferCard
+          offer={offer}
           on.choose={
-            maker.go_on()
-            enter()
-          }
-        />
-      }
-      if not maker.is_saved and maker.from_elsewhere is some(draft) {
-        <Offer
-          draft={draft}
-          words="Go on with another tab's draft"
-          on.choose={
-            maker.catch_up()
+            maker.go_on(offer.whose)
             enter()
           }
         />
@@ -63,7 +53,14 @@ pub view Starter(on.close) {
   </Popup>
 }
 
-view Offer(draft: Draft, words: Str, on.choose) {
+table invitation(whose: Whose) -> Str {
+  :yours        => "Go on with your draft"
+  :another_tabs => "Go on with another tab's draft"
+}
+
+view OfferCard(offer: Offer, on.choose) {
+  (draft, words) = (offer.draft, invitation(offer.whose))
+
   <li>
     <Card
       layout={draft.layout}

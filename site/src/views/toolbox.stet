@@ -3,6 +3,7 @@ import browser
 import icons { Drawing, Icon }
 import ./pad { PosePad }
 import ./panel { Sidebar }
+import ../drafts
 import ../game
 import ../inspector
 import ../maker { Tool }
@@ -46,7 +47,7 @@ pub view Toolbox() {
       </button>
     </div>
     <Keeping/>
-    if not maker.is_saved {
+    if not drafts.is_saved {
       <p class="alert warning" role="alert">
         "This browser can't save the draft, so it lasts until the page is closed or reloaded."
       </p>
