@@ -17,8 +17,9 @@ pub table Tool | label: Str | keys: Keys {
   pan          | "Pan"      | "6"
 }
 
-// All that one pointer does while it's down is one step of Undo.
-data Stroke { pointer: Int, last: Cell, before: Layout }
+// All that one pointer does while it's down is one step of Undo. A key makes a stroke of one
+// square, with no pointer.
+data Stroke { pointer: Int?, last: Cell, before: Layout }
 
 const open_key = "is-making"
 
@@ -45,22 +46,25 @@ fn save(take next: Draft) {
 
 fn draw(take next: Layout) { save(Draft { name: @name, layout: next }) }
 
-// Makes a change as one step of Undo.
-fn change(take next: Layout) {
-  make_way_for(next)
-  draw(next)
+// Every step of Undo is recorded here, once it's over. One that changed nothing doesn't count.
+fn end_step(before: Layout) {
+  if @layout != before { @history.record(before) }
 }
 
-fn make_way_for(next: Layout) {
+// The very first draft has nothing before it for Undo to bring back.
+fn in_one_step(make_change: fn()) {
   end_stroke()
-  if drafts.own is not none and next != @layout { @history.record(@layout) }
+  before = copy drafts.own
+  make_change()
+  if before is some(draft) { end_step(draft.layout) }
 }
+
+fn change(next: Layout) { in_one_step(() => draw(next)) }
 
 // Takes up any draft that another tab has saved, as one step of Undo.
 fn catch_up() {
   newer = drafts.find_newer() else return
-  make_way_for(newer.layout)
-  drafts.take_up(newer)
+  in_one_step(() => drafts.take_up(newer))
   @excuse = none
 }
 
@@ -127,14 +131,12 @@ pub fn move_cursor(across: Int, down: Int) {
 }
 
 pub fn use_tool_at_cursor() {
+  begin_stroke(none, @cursor)
   end_stroke()
-  before = @layout
-  use_tool([@cursor])
-  if @layout != before { @history.record(before) }
 }
 
 // It takes over from any stroke that's under way, as when a second finger comes down.
-pub fn begin_stroke(pointer: Int, cell: Cell) {
+pub fn begin_stroke(pointer: Int?, cell: Cell) {
   end_stroke()
   @stroke = Stroke { pointer, last: cell, before: @layout }
   use_tool([cell])
@@ -149,8 +151,7 @@ pub fn continue_stroke(pointer: Int, cell: Cell) {
 }
 
 pub fn end_stroke() {
-  ended = @stroke.take() else return
-  if @layout != ended.before { @history.record(ended.before) }
+  if @stroke.take() is some(ended) { end_step(ended.before) }
 }
 
 fn use_tool(cells: [Cell]) {
