@@ -6,7 +6,7 @@ import widgets/toasts
 import ./commands
 import ./game
 import ./gullies
-import ./maker
+import ./mode
 import ./records
 import ./settings
 import ./views/caption { Caption, VerdictCaption }
@@ -29,10 +29,8 @@ type Overlay = chooser | starter | help
 var overlay: Overlay? = none
 var listener = shortcuts.Listener()
 
-live is_drawing = maker.is_open and not game.is_trying
-
 // The day wears on from the first gully to the last.
-live hour = if game.gully_index is some(index) and not game.is_trying {
+live hour = if game.gully_index is some(index) and mode.shown == :playing {
   Hour.all[index * Hour.all.size / gullies.all.size]
 } else {
   Hour.noon
@@ -49,29 +47,31 @@ task follow_the_address {
 
 // A key that's held down would otherwise run up the count.
 fn hear_key(event: KeyEvent) {
-  if event.repeat or visits.is_waiting { return }
+  if event.repeat { return }
   key = commands.in_latin(event)
-  if @is_drawing {
-    commands.make(@listener.press(key, commands.in_maker) else return)
-  } else {
-    commands.carry_out(@listener.press(key, commands.all) else return)
+  match mode.shown {
+    :waiting => {}
+    :drawing => commands.make(@listener.press(key, commands.in_maker) else return)
+    :playing | :trying => commands.carry_out(@listener.press(key, commands.all) else return)
   }
 }
 
 view Page() {
   <div class="game light" on.keydown={hear_key(event)}>
     <Header/>
-    if visits.is_waiting {
-      <main class="waiting"><p role="status">"Checking the gully…"</p></main>
-    } else if @is_drawing {
-      <main><Easel/><VerdictCaption/></main>
-      <Toolbox/>
-    } else {
-      <main>
-        <Stage course={game.course} hour={@hour}/>
-        <Caption on.choose={@overlay = :chooser}/>
-      </main>
-      <Panel/>
+    match mode.shown {
+      :waiting => <main class="waiting"><p role="status">"Checking the gully…"</p></main>
+      :drawing => {
+        <main><Easel/><VerdictCaption/></main>
+        <Toolbox/>
+      }
+      :playing | :trying => {
+        <main>
+          <Stage course={game.course} hour={@hour}/>
+          <Caption on.choose={@overlay = :chooser}/>
+        </main>
+        <Panel/>
+      }
     }
     if @overlay == :chooser {
       <Chooser on.close={@overlay = none} on.make={@overlay = :starter}/>
@@ -85,11 +85,12 @@ view Page() {
 }
 
 fn title() -> Text {
-  if visits.is_waiting { return "One moment" }
-  if game.is_trying { return "Trying your draft" }
-  if maker.is_open { return "Making a gully" }
-  index = game.gully_index else return game.name
-  "{index + 1}. {game.name}"
+  match mode.shown {
+    :waiting => "One moment"
+    :drawing => "Making a gully"
+    :trying => "Trying your draft"
+    :playing => if game.gully_index is some(index) { "{index + 1}. {game.name}" } else { game.name }
+  }
 }
 
 view Header() {

@@ -3,6 +3,7 @@ import ./attempts
 import ./controls { Control }
 import ./gullies
 import ./inspector
+import ./mode
 import ./projector
 import ./records
 import ./rules/attempt { Attempt }
@@ -15,20 +16,27 @@ import ./shelf
 import ./sound
 import ./words
 
-pub var gully = records.first_shown
+// If a made gully was last opened before the page loaded, this is none until it has been checked.
+pub var opened: Gully? = if shelf.find(records.last_opened) is none {
+  records.first_shown
+} else {
+  none
+}
+
+// It's at the open gully, or in a try at the draft.
 var attempt = attempts.opening
-
-// If a made gully was last opened, The Brink takes its place, unseen, until that has been checked.
-pub var is_standing_in = shelf.find(records.last_opened) is not none
-
-// While a draft is being tried, the attempt is at that and not at the gully, and nothing is saved.
-pub var is_trying = false
 
 // Why the latest move was refused, if it was.
 pub var excuse: Text? = none
 
 // The control that the pointer or the focus is on.
 var considered: Control? = none
+
+// Until a gully is open, The Brink takes its place, unseen.
+pub live gully = @opened else gullies.all[0]
+
+// The gully under which the attempt and its score are saved. A try has none.
+live played = if mode.activity == :trying { none } else { @opened }
 
 // A made gully may have been renamed since it was opened.
 pub live name: Text = if shelf.find(@gully.key()) is some(design) {
@@ -41,8 +49,13 @@ pub live name: Text = if shelf.find(@gully.key()) is some(design) {
 pub live gully_index = gullies.all.find_where(it => it.key() == @gully.key())
 
 // A draft may have no par.
-pub live par = if @is_trying { inspector.solved?.solution.size } else { some(@gully.par()) }
-pub live best = if @is_trying { none } else { records.fewest(@gully) }
+pub live par = if mode.activity == :trying {
+  inspector.solved?.solution.size
+} else {
+  some(@gully.par())
+}
+
+pub live best = if mode.activity == :trying { none } else { records.fewest(@gully) }
 
 pub live course = @attempt.course
 pub live rest = @attempt.now().rest
@@ -79,7 +92,7 @@ task celebrate {
 
 // It may have been deleted in this tab or in another.
 task leave_a_deleted_gully {
-  run while @gully.is_made() and shelf.find(@gully.key()) is none and not @is_trying
+  run while @played is some(played) and played.is_made() and shelf.find(played.key()) is none
 
   open(gullies.all[0])
 }
@@ -106,7 +119,7 @@ pub fn press(control: Control) {
 
   // An arrival empties what's kept, so doing this first makes room for the score.
   keep_attempt()
-  if @is_home and not @is_trying { records.note_arrival(@gully.key(), @wriggles) }
+  if @is_home and @played is some(played) { records.note_arrival(played.key(), @wriggles) }
 }
 
 pub fn take_back() {
@@ -124,12 +137,10 @@ pub fn restart() {
 }
 
 fn keep_attempt() {
-  if not @is_trying { attempts.keep(@gully, @attempt) }
+  if @played is some(played) { attempts.keep(played, @attempt) }
 }
 
-fn is_being_played(chosen: Gully) -> Bool {
-  chosen.key() == @gully.key() and not (@is_home or @is_trying or @is_standing_in)
-}
+fn is_being_played(chosen: Gully) -> Bool { @played?.key() == chosen.key() and not @is_home }
 
 // The count that choosing this gully would show.
 pub fn wriggles_in(chosen: Gully) -> Int {
@@ -144,21 +155,14 @@ pub fn open(chosen: Gully) {
 }
 
 pub fn show(chosen: Gully) {
-  @gully = chosen
-  @is_standing_in = false
+  @opened = chosen
   resume()
 }
 
-pub fn try_out(drafted: Course) {
-  @is_trying = true
-  take_up(Attempt(drafted))
-}
+pub fn try_out(drafted: Course) { take_up(Attempt(drafted)) }
 
-// Goes to the gully's kept attempt, which ends any try.
-pub fn resume() {
-  @is_trying = false
-  take_up(attempts.kept(@gully))
-}
+// Goes to the gully's kept attempt.
+pub fn resume() { take_up(attempts.kept(@gully)) }
 
 fn take_up(take next: Attempt) {
   @attempt = next

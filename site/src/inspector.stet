@@ -1,6 +1,7 @@
 // Checks the draft while the player draws. What's known is kept with the layout that it's about, so
 // it's never shown for another.
 import ./maker
+import ./mode
 import ./rules/check { Check, Verdict, most_positions }
 import ./rules/course { Course }
 import ./rules/faults { Fault, course_of, start_of, suits_ferns }
@@ -33,7 +34,7 @@ pub live solved = if @verdict is some(:par(found)) { some(found) } else { none }
 // It's none while anything but the ferns is at fault. Moving them doesn't change it.
 pub live start = sound_start(maker.layout)
 
-live is_planting = maker.is_open and maker.tool == :ferns
+live is_planting = mode.is_in_maker and maker.tool == :ferns
 
 pub live sites = if @is_planting and @surveyed is some((from, found)) and from == @start {
   some(found)
@@ -55,7 +56,7 @@ fn fault_in(layout: Layout) -> Fault? {
 }
 
 task check_the_draft {
-  run while maker.is_open
+  run while mode.is_in_maker
   restart on maker.layout
 
   if @verdict is not none { return }

@@ -3,7 +3,6 @@ import extra/undo
 import widgets/shortcuts { Keys }
 import ./controls { Control }
 import ./drafts { Draft, Whose }
-import ./game
 import ./rules/grid { Cell, line_between }
 import ./rules/layout { Layout }
 import ./words
@@ -21,12 +20,9 @@ pub table Tool | label: Str | keys: Keys {
 // square, with no pointer.
 data Stroke { pointer: Int?, last: Cell, before: Layout }
 
-const open_key = "is-making"
-
 var history = undo.History<Layout>.new(max_steps: Size.max_items())
 var stroke: Stroke? = none
 
-pub var is_open = drafts.own is not none and Storage.get(:session, open_key) is not none
 pub var tool = Tool.rock
 
 // The square that the keyboard is at.
@@ -87,19 +83,6 @@ pub fn start(first: Draft) {
   @tool = :rock
 }
 
-pub fn open() {
-  if game.is_trying { game.resume() }
-  @is_open = true
-  @cursor = Cell(@layout.width() / 2, @layout.height() / 2)
-  _ = Storage.set(:session, open_key, "true")
-}
-
-pub fn close() {
-  end_stroke()
-  @is_open = false
-  _ = Storage.set(:session, open_key, none)
-}
-
 pub fn rename(title: Str) { save(Draft { name: title, layout: @layout }) }
 
 pub fn pick(next: Tool) {
@@ -125,6 +108,8 @@ pub fn take_back() {
   if @history.undo(edit earlier) { draw(earlier) }
   @cursor = @layout.nearest(@cursor)
 }
+
+pub fn center_cursor() { @cursor = Cell(@layout.width() / 2, @layout.height() / 2) }
 
 pub fn move_cursor(across: Int, down: Int) {
   @cursor = @layout.nearest(@cursor.moved(across, down))

@@ -4,7 +4,7 @@ import router
 import widgets/toasts
 import ./game
 import ./gullies
-import ./maker
+import ./mode
 import ./records
 import ./rules/check { Solved }
 import ./rules/design { Design, Name, read_link }
@@ -14,11 +14,11 @@ import ./words
 
 type Destination = usual | made(Design) | link(Text)
 
-pub live is_waiting = travel.running
+pub live is_traveling = travel.running
 
 pub fn open(gully: Gully) {
   travel.stop()
-  arrive(gully)
+  mode.play(chosen: gully)
 }
 
 pub fn open_made(design: Design) { travel(:made(design)) }
@@ -30,12 +30,7 @@ pub fn keep_and_open(name: Name, solved: Solved) {
 
 pub fn open_maker() {
   travel.stop()
-  maker.open()
-}
-
-fn arrive(gully: Gully) {
-  maker.close()
-  game.open(gully)
+  mode.enter_maker()
 }
 
 // It leaves out any query, which may hold this visitor's tracking id.
@@ -52,7 +47,7 @@ pub fn follow_link(link: Str) {
 }
 
 pub fn open_usual() {
-  if game.is_standing_in and not (maker.is_open or travel.running) { travel(:usual) }
+  if game.opened is none and mode.shown == :playing { travel(:usual) }
 }
 
 action travel(destination: Destination) {
@@ -60,10 +55,10 @@ action travel(destination: Destination) {
 
   match destination {
     :usual => {}
-    :made(design) => if await checked(design) is some(gully) { return arrive(gully) }
+    :made(design) => if await checked(design) is some(gully) { return mode.play(chosen: gully) }
     :link(link) => {
       if read_link(link) is some(design) and await shelf.solve(design.layout) is some(solved) {
-        return arrive(shelf.add(design.name, solved))
+        return mode.play(chosen: shelf.add(design.name, solved))
       }
 
       toasts.show(words.bad_link, kind: :error, duration: 0s)
@@ -75,9 +70,8 @@ action travel(destination: Destination) {
 
 // That's the one that was last opened. Going back to it saves nothing.
 fn return_to_usual() {
-  maker.close()
-  if game.is_trying { game.resume() }
-  if not game.is_standing_in { return }
+  mode.play()
+  if game.opened is not none { return }
   design = shelf.find(records.last_opened) else return game.show(records.first_shown)
   game.show(await checked(design) else gullies.all[0])
 }

@@ -3,21 +3,22 @@ import icons { Icon }
 import ./fronds { Fronds }
 import ../game
 import ../inspector
+import ../mode
 import ../rules/score { award }
 import ../scout
 import ../words
 
 pub view Caption(on.choose) {
   <div class="caption" class.arrived={game.has_arrived}>
-    if game.has_arrived and not game.is_trying {
+    if game.has_arrived and mode.shown == :playing {
       <Fronds earned={award(game.wriggles, game.gully.par())}/>
     }
     <p class="commentary" role="status">{commentary()}</p>
-    if game.is_trying {
+    if mode.shown == :trying {
       <button
         class.primary={game.has_arrived}
         autofocus={game.has_arrived}
-        on.click={game.resume()}
+        on.click={mode.edit_again()}
       >
         <Icon name={icons.pencil}/>"Edit"
       </button>
@@ -60,5 +61,5 @@ fn commentary() -> Text {
   if scout.is_asked { return words.hint(scout.finding) }
   if game.lean is some(lean) { return words.describe_lean(lean) }
   words.describe_footing(game.missing_footing)
-    else if game.is_trying { words.trying } else { game.gully.advice }
+    else if mode.shown == :trying { words.trying } else { game.gully.advice }
 }

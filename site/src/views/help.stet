@@ -4,8 +4,7 @@ import ./marks { BalancePoint, Squares }
 import ./popup { Popup }
 import ../commands
 import ../drawing/figure { Figure }
-import ../game
-import ../maker
+import ../mode
 import ../rules/animal { Animal, Placement, club_weight, head_weight }
 import ../rules/grid { Cell }
 import ../rules/layout { most_boulders }
@@ -14,7 +13,7 @@ import ../rules/score { wriggles_to_spare }
 
 pub view Help(on.close) {
   task show_what_applies {
-    if maker.is_open and not game.is_trying { Window.scroll_to("making") }
+    if mode.activity == :drawing { Window.scroll_to("making") }
   }
 
   <Popup title="How to play" on.close={on.close()}>

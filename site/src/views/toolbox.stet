@@ -4,9 +4,9 @@ import icons { Drawing, Icon }
 import ./pad { PosePad }
 import ./panel { Sidebar }
 import ../drafts
-import ../game
 import ../inspector
 import ../maker { Tool }
+import ../mode
 import ../rules/design { Name, longest_name }
 import ../rules/layout { most_boulders }
 import ../visits
@@ -41,7 +41,7 @@ pub view Toolbox() {
       </button>
       <button
         disabled={inspector.course is none}
-        on.click={game.try_out(inspector.course else return)}
+        on.click={mode.try_out(inspector.course else return)}
       >
         <Icon name={icons.play}/>"Try it"
       </button>
