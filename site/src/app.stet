@@ -3,9 +3,9 @@ import router
 import widgets/dialog
 import widgets/shortcuts
 import widgets/toasts
+import ./billing
 import ./commands
 import ./game
-import ./gullies
 import ./mode
 import ./records
 import ./settings
@@ -15,7 +15,7 @@ import ./views/easel { Easel }
 import ./views/help { Help }
 import ./views/panel { Panel }
 import ./views/shield { Shield }
-import ./views/stage { Hour, Stage }
+import ./views/stage { Stage }
 import ./views/starter { Starter }
 import ./views/toolbox { Toolbox }
 import ./visits
@@ -28,13 +28,6 @@ type Overlay = chooser | starter | help
 
 var overlay: Overlay? = none
 var listener = shortcuts.Listener()
-
-// The day wears on from the first gully to the last.
-live hour = if game.gully_index is some(index) and mode.shown == :playing {
-  Hour.all[index * Hour.all.size / gullies.all.size]
-} else {
-  Hour.noon
-}
 
 // A link may also be pasted into a tab that's open.
 task follow_the_address {
@@ -67,7 +60,7 @@ view Page() {
       }
       :playing | :trying => {
         <main>
-          <Stage course={game.course} hour={@hour}/>
+          <Stage course={game.course} hour={billing.now.hour}/>
           <Caption on.choose={@overlay = :chooser}/>
         </main>
         <Panel/>
@@ -88,8 +81,7 @@ fn title() -> Text {
   match mode.shown {
     :waiting => "One moment"
     :drawing => "Making a gully"
-    :trying => "Trying your draft"
-    :playing => if game.gully_index is some(index) { "{index + 1}. {game.name}" } else { game.name }
+    :playing | :trying => billing.now.title
   }
 }
 

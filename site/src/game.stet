@@ -2,7 +2,6 @@
 import ./attempts
 import ./controls { Control }
 import ./gullies
-import ./inspector
 import ./mode
 import ./projector
 import ./records
@@ -38,24 +37,8 @@ pub live gully = @opened else gullies.all[0]
 // The gully under which the attempt and its score are saved. A try has none.
 live played = if mode.activity == :trying { none } else { @opened }
 
-// A made gully may have been renamed since it was opened.
-pub live name: Text = if shelf.find(@gully.key()) is some(design) {
-  design.name
-} else {
-  @gully.name
-}
-
 // Its place among the twelve, if it's one of them.
 pub live gully_index = gullies.all.find_where(it => it.key() == @gully.key())
-
-// A draft may have no par.
-pub live par = if mode.activity == :trying {
-  inspector.solved?.solution.size
-} else {
-  some(@gully.par())
-}
-
-pub live best = if mode.activity == :trying { none } else { records.fewest(@gully) }
 
 pub live course = @attempt.course
 pub live rest = @attempt.now().rest

@@ -1,17 +1,17 @@
 // The words under the picture, which give way to the result when the animal arrives.
 import icons { Icon }
 import ./fronds { Fronds }
+import ../billing
 import ../game
 import ../inspector
 import ../mode
-import ../rules/score { award }
 import ../scout
 import ../words
 
 pub view Caption(on.choose) {
   <div class="caption" class.arrived={game.has_arrived}>
-    if game.has_arrived and mode.shown == :playing {
-      <Fronds earned={award(game.wriggles, game.gully.par())}/>
+    if game.has_arrived and billing.now.fronds_for(game.wriggles) is some(earned) {
+      <Fronds earned={earned}/>
     }
     <p class="commentary" role="status">{commentary()}</p>
     if mode.shown == :trying {
@@ -52,7 +52,7 @@ fn verdict() -> Text {
 }
 
 fn commentary() -> Text {
-  if game.has_arrived { return words.praise(game.wriggles, game.par) }
+  if game.has_arrived { return words.praise(game.wriggles, billing.now.par) }
   if game.excuse is some(excuse) { return excuse }
   if scout.is_stuck {
     return if game.wriggles == 0 { words.hopeless } else { words.stuck }
@@ -60,6 +60,5 @@ fn commentary() -> Text {
 
   if scout.is_asked { return words.hint(scout.finding) }
   if game.lean is some(lean) { return words.describe_lean(lean) }
-  words.describe_footing(game.missing_footing)
-    else if mode.shown == :trying { words.trying } else { game.gully.advice }
+  words.describe_footing(game.missing_footing) else billing.now.advice
 }

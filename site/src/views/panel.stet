@@ -4,6 +4,7 @@ import ./gauge { Gauge }
 import ./landscape { Ferns }
 import ./marks { BalancePoint }
 import ./pad { Pad }
+import ../billing
 import ../drawing/point { Point }
 import ../game
 import ../rules/grid { Cell }
@@ -14,11 +15,11 @@ pub view Panel() {
   <Sidebar>
     <dl class="score">
       <div><dt>"Wriggles"</dt><dd id="wriggles">{game.wriggles}</dd></div>
-      <div><dt>"Par"</dt><dd id="par">{game.par.map(par => "{par}") else "–"}</dd></div>
+      <div><dt>"Par"</dt><dd id="par">{billing.now.par.map(par => "{par}") else "–"}</dd></div>
       <div>
         <dt>"Your best"</dt>
         <dd id="best">
-          if game.best is some(best) { {best} } else { "–" }
+          if billing.now.best is some(best) { {best} } else { "–" }
         </dd>
       </div>
     </dl>

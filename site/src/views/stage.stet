@@ -5,14 +5,13 @@ import ./landscape { Boulder, Ferns, Moss, Rock, Sky }
 import ./marks { BalancePoint, Footing, Forecast, Obstacle, Squares }
 import ./pad { Handles }
 import ./viewfinder { Viewfinder }
+import ../billing { Hour }
 import ../drawing/bounds { Bounds }
 import ../drawing/point { Point }
 import ../game
 import ../projector
 import ../rules/course { Course }
 import ../settings
-
-pub type Hour = morning | noon | evening
 
 pub view Stage(course: Course, hour: Hour) {
   // In a made gully, the animal may climb out of the top of the map.
