@@ -29,7 +29,8 @@ also drag and pinch it, which in the maker needs the Pan tool.
 
 ## What must always hold
 
-The first four are the brief's, in SPEC.md. [What's proved](#whats-proved) says how sure each is.
+The first four come from the brief, SPEC.md. Later sections say which are proved, and which are
+only tested.
 
 1. The animal tips only when its center of weight, calculated exactly from its squares, lies beyond
    its outermost support.
@@ -163,13 +164,15 @@ it saves and when, are only tested, except as said below. When the animal is til
 means by the rules' own separating-axis test, and both that and where a tilt puts each square are
 only tested. And a roll is judged at its frames, with a knocked boulder already where it will stop.
 
-- **Tipping (rule 1).** It tips only toward the side on which it's overbalanced, about that
-  support's top outer corner. If a swing leaves it held up and balanced, the wriggle ends there. At
-  rest something holds it up, and it's leaning or wedged just when it's overbalanced. The gauge's
-  figure is past the edge in just those cases, and names that side.
+- **Tipping (rule 1).** It tips only when the exact weighted mean of its squares is beyond its
+  outermost support, toward that side, and about that support's top outer corner. If a swing leaves
+  it held up and balanced, the wriggle ends there. At rest something holds it up, and it's leaning
+  or wedged just when it's overbalanced. The gauge's figure is past the edge in just those cases,
+  and names that side.
 - **Overlaps (rule 2).** Its squares are clear of each other, of rock and of boulders that lie
   still. That holds at rest, at both stages of a swing, at each square of a fall, in each frame of a
-  roll or a lean, and in the tilts that the animation adds. No part passes through another.
+  roll or a lean, and in the tilts that the animation adds. Those frames are at most 3° apart. No
+  part passes through another.
 - **Wriggles.** Each is one swing, and then only falls and rolls, each starting where the last
   ended. The swing moves one part to its next pose, and the body only if the part has no room. It
   falls only when nothing holds it up, and straight down. A roll is a whole quarter turn, and lands
@@ -221,7 +224,7 @@ would give. An attempt is saved only under a gully that has its start and its fe
   boulder is left in the air.
 - **The twelve.** A search shows that their pars are the fewest, and is itself compared with a plain
   chart from every position. Each one's opening advice is true of its solution.
-- **Keys and links.** Tests cover that the page saves under the right key, and that no made gully
+- **Saves and links.** Tests cover that the page saves under the right key, and that no made gully
   has the key of one of the twelve. They cover a link's address before the #, the limit of 160, long
   links, and links that are cut short, mistyped or forged.
 - **The rest of the page.** Page tests read back what it shows, play every solution, and use the

@@ -24,8 +24,9 @@ fn was_in_maker() -> Bool {
   drafts.own is not none and Storage.get(:session, maker_key) is not none
 }
 
-// Every change is made here. A try has the game's attempt for itself, so when it ends, the game
-// goes to the gully that's chosen, or else back to its own.
+// Every change of activity is made here. A try replaces the game's attempt, so when one ends, the
+// game goes to the chosen gully, or else back to the open one. The game moves first, since choosing
+// the open gully does nothing unless it sees that a try is on.
 fn switch_to(next: Activity, chosen: read Gully? = none) {
   if chosen is some(gully) { game.open(gully) } else if @activity == :trying { game.resume() }
 
